@@ -2,7 +2,7 @@
 
 import cli
 import io
-import ./plain
+import ./fast
 
 // Counts the lines of a log.
 data Options {
@@ -15,6 +15,6 @@ Options is cli.Cli { log as "LOG" }
 fn main() -> u8 {
   options = cli.read<Options>("lineindex") catch e { return cli.report(e) }
   text = io.read(options.log.path()) catch e { return io.report(1, "lineindex: {e}") }
-  Console.print(plain.line_starts(text, options.lone_cr).size.with_noun("line", "lines"))
+  Console.print(fast.line_starts(text, options.lone_cr).size.with_noun("line", "lines"))
   0
 }
