@@ -1,8 +1,8 @@
 // Times the word-at-a-time scan against the bytewise one, on one core, with a file held in memory.
 
 import cli
-import extra/timing
 import io
+import extra/timing
 import /src/fast
 import /src/plain
 
@@ -29,6 +29,7 @@ fn main() -> u8 {
     bench.time("bytewise", inputs, text => {
       scan_chunks(text, chunk => plain.line_starts(chunk, options.lone_cr))
     })
+
     bench.time("word at a time", inputs, text => {
       scan_chunks(text, chunk => fast.line_starts(chunk, options.lone_cr))
     })

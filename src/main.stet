@@ -2,19 +2,40 @@
 
 import cli
 import io
-import ./fast
+import settings
+import ./chunks
 
 // Counts the lines of a log.
 data Options {
   log: cli.File,
-  lone_cr: Bool,  // count a CR with no LF after it as a line ending
+  lone_cr: Bool,           // count a CR with no LF after it as a line ending
+  chunk_size: ByteCount?,  // bytes to read at a time, such as 4096 or 1M (default: 256K)
 }
 
-Options is cli.Cli { log as "LOG" }
+Options is cli.Cli { log as "LOG", chunk_size as "--chunk-size SIZE" }
+
+type ByteCount { bytes: chunks.ChunkSize }
+
+ByteCount is Shown, FromText {
+  misfit = "must be a size of at least one byte, such as 4096 or 1M"
+
+  fn text(self) -> Text { "{@bytes}" }
+
+  fn read(text: Str) -> ByteCount? {
+    ByteCount { bytes: try chunks.ChunkSize.of(try settings.SizeBase.binary.parse_size(text)) }
+  }
+}
+
+fn run(options: Options) {
+  log = io.open(options.log.path())
+  chunk_size = options.chunk_size?.bytes else chunks.default_size
+  var line_count = 0
+  chunks.scan(log, log.size(), chunk_size, options.lone_cr, starts => { line_count += starts.size })
+  Console.print(line_count.with_noun("line"))
+}
 
 fn main() -> u8 {
   options = cli.read<Options>("lineindex") catch e { return cli.report(e) }
-  text = io.read(options.log.path()) catch e { return io.report(1, "lineindex: {e}") }
-  Console.print(fast.line_starts(text, options.lone_cr).size.with_noun("line", "lines"))
+  run(options) catch e { return io.report(1, "lineindex: {e}") }
   0
 }

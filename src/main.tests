@@ -20,3 +20,13 @@ test "a missing log is reported" with scenarios {
       == CommandResult { exit_code: 1, stderr: "lineindex: \"x\": no such file or folder\n" }
   })
 }
+
+test "a chunk size has to be at least one byte" with scenarios {
+  with_log("a\r\nb", () => {
+    expect run_command("log --chunk-size {each("1", "2K")}")
+      == CommandResult { stdout: "2 lines\n" }
+    for size in ["0", "-1", "big", "999999P"] {
+      expect run_command("log --chunk-size {size}").exit_code == 2
+    }
+  })
+}

@@ -1,0 +1,45 @@
+import system { FakeDisk }
+import ./plain
+
+with Fs, Disk, FileInfo, FileControl = FakeDisk.new()
+
+fn scanned(text: [u8], size: Size, chunk_size: ChunkSize, lone_cr: Bool) -> List<Int> {
+  Fs.files["log"] = copy text
+  var found = List<Int>()
+  scan(io.open("log"), size, chunk_size, lone_cr, starts => found.extend(starts))
+  found
+}
+
+test "a CR LF is one ending wherever the chunks are cut" {
+  text = "a\r\n\r\nbc\r\r\nd\re\r"
+  chunk_size = each(1..16)
+  expect scanned(text, text.size, chunk_size, lone_cr: false) == [0, 3, 5, 10]
+  expect scanned(text, text.size, chunk_size, lone_cr: true) == [0, 3, 5, 8, 10, 12]
+}
+
+table Piece | text: Str {
+  lf        | "\n"
+  cr        | "\r"
+  letter    | "x"
+  sentence  | "enough text that a few of these fill a block"
+}
+
+test "any chunk size gives the bytewise offsets" (pieces: List<Piece>, small: u8, lone_cr: Bool) {
+  text = pieces.map(piece => piece.text).join("")
+  for chunk_size in [1 + Int(small), default_size, 1 << 56] {
+    expect scanned(text, text.size, chunk_size, lone_cr) == plain.line_starts(text, lone_cr)
+  }
+}
+
+test "nothing is lost between batches" {
+  text = "\r\n\n".repeat(max_batch_chunks * 3)
+  expect scanned(text, text.size, each(1, 2, 3), true) == plain.line_starts(text, true)
+}
+
+test "what's added after the scan begins is left out" {
+  expect scanned("a\nb\nc\n", 4, each(1, 3, 100), false) == [0, 2]
+}
+
+test "a log that shrinks during the scan is a failure" {
+  expect scanned("a\nb\n", 5, each(1, 100), false) fails io.Error { reason: :changed, .. }
+}
