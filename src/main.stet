@@ -3,16 +3,21 @@
 import cli
 import io
 import settings
+import system
 import ./chunks
+import ./index
 
-// Counts the lines of a log.
+// Saves in INDEX the offsets at which LOG's lines start.
 data Options {
   log: cli.File,
+  index: cli.File,
   lone_cr: Bool,           // count a CR with no LF after it as a line ending
   chunk_size: ByteCount?,  // bytes to read at a time, such as 4096 or 1M (default: 256K)
 }
 
-Options is cli.Cli { log as "LOG", chunk_size as "--chunk-size SIZE" }
+Options is cli.Cli {
+  log as "LOG", index as "INDEX", chunk_size as "--chunk-size SIZE"
+}
 
 type ByteCount { bytes: chunks.ChunkSize }
 
@@ -29,13 +34,20 @@ ByteCount is Shown, FromText {
 fn run(options: Options) {
   log = io.open(options.log.path())
   chunk_size = options.chunk_size?.bytes else chunks.default_size
-  var line_count = 0
-  chunks.scan(log, log.size(), chunk_size, options.lone_cr, starts => { line_count += starts.size })
+  line_count = index.build(log, options.index.path(), chunk_size, options.lone_cr)
   Console.print(line_count.with_noun("line"))
 }
 
+fn report_failure(message: Str) -> u8 { io.report(1, "lineindex: {system.unquoted_line(message)}") }
+
 fn main() -> u8 {
   options = cli.read<Options>("lineindex") catch e { return cli.report(e) }
-  run(options) catch e { return io.report(1, "lineindex: {e}") }
+  run(options) catch failure {
+    return report_failure(match failure {
+      io.Error(e) => e.unquoted()
+      index.Problem(problem) => "{options.index.text()}: {problem.message}"
+    })
+  }
+
   0
 }

@@ -3,5 +3,5 @@
 set -eu
 
 printf 'one\r\ntwo\rthree\nfour' > log
-test "$("$PROGRAM" log)" = '3 lines'
-test "$("$PROGRAM" log --lone-cr)" = '4 lines'
+test "$("$PROGRAM" log idx)" = '3 lines'
+test "$("$PROGRAM" --chunk-size 4 --lone-cr log idx)" = '4 lines'
