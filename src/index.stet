@@ -2,26 +2,45 @@
 
 import io
 import ./chunks
+import ./plain
 
 const magic = "LINEIDX1"
 
+// The count alone wouldn't show that a file was cut short, since an offset can look like one.
+const end_mark = "LINE_END"
+
 // Every field is a little-endian number of this many bytes.
 const field_size = 8
+const header_size = 3 * field_size
+const trailer_size = 2 * field_size
 
 pub table Problem | message: Str {
   is_the_log      | "the index can't be the log itself"
   would_overwrite | "it exists and isn't a line index, so it was left alone"
+  not_an_index    | "it isn't a line index"
+  damaged         | "it's damaged, so index the log again"
+  stale           | "it doesn't match the log, so index the log again"
 }
 
 data Header { lone_cr: Bool, log_size: Size }
 
 fn Header.encode(self) -> List<u8> { concat([magic, encode_fields([Int(@lone_cr), @log_size])]) }
 
+fn decode_header(bytes: [u8]) -> Header? {
+  require bytes.size == header_size
+
+  [_, lone_cr, log_size] = bytes.load_le64s(field => Int.wrap(field)) else return none
+  if lone_cr is not (0 | 1) { return none }
+  Header { lone_cr: lone_cr == 1, log_size: try Size.of(log_size) }
+}
+
 fn encode_fields(numbers: [Int]) -> List<u8> {
   var bytes = List.filled(numbers.size * field_size, u8(0))
   for i, number in numbers { bytes.store_le64(i * field_size, u64.wrap(number)) }
   bytes
 }
+
+fn encode_trailer(line_count: Int) -> List<u8> { concat([encode_fields([line_count]), end_mark]) }
 
 fn starts_with_magic(file: io.File) -> Bool {
   file.read_exact(0, magic.size) is some(start) and start == magic.bytes
@@ -51,8 +70,68 @@ pub fn build(log: io.File, path: Path, chunk_size: chunks.ChunkSize, lone_cr: Bo
       line_count += starts.size
     })
 
-    add(encode_fields([line_count]))
+    add(encode_trailer(line_count))
   })
 
   line_count
+}
+
+// An index that's open for reading. Only the offsets that are asked for are ever read.
+pub type Index { file: io.File, header: Header, pub readonly line_count: Size }
+
+pub fn open(path: Path, log: io.File) -> Index {
+  file = io.open(path)
+  if not starts_with_magic(file) { fail Problem.not_an_index }
+
+  offsets_size = file.size() - header_size - trailer_size
+  if offsets_size < 0 or offsets_size % field_size != 0 { fail Problem.damaged }
+  line_count = offsets_size / field_size
+  trailer = read_part(file, header_size + offsets_size, trailer_size)
+  if trailer != encode_trailer(line_count) { fail Problem.damaged }
+
+  header = decode_header(read_part(file, 0, header_size)) else fail Problem.damaged
+  if header.log_size != log.size() { fail Problem.stale }
+  Index { file, header, line_count }
+}
+
+// Reads bytes that the file's size has already shown to be there.
+fn read_part(file: io.File, at: Int, size: Int) -> List<u8> {
+  file.read_exact(at, size) else fail file.error(:changed)
+}
+
+pub fn Index.counts_lone_cr(self) -> Bool { @header.lone_cr }
+
+// Returns where the lines from `first` to `last` start and end in the log. Lines count from 1.
+pub fn Index.locate(self, log: io.File, first: Int, last: Int) -> (Size, Size) {
+  require 1 <= first <= last <= @line_count
+
+  start = @checked_offset_after(log, first - 1)
+  end = @checked_offset_after(log, last)
+  if start >= end { fail Problem.damaged }
+  (start, end)
+}
+
+// Like `offset_after`, but a damaged offset fails instead of picking the wrong bytes. Only the true
+// one both follows a line ending in the log and lies between its two neighbors.
+fn Index.checked_offset_after(self, log: io.File, lines: Size) -> Size {
+  require lines <= @line_count
+
+  if lines == 0 { return 0 }
+  offset = @offset_after(lines)
+  if lines == @line_count { return offset }
+
+  if not (@offset_after(lines - 1) < offset < @offset_after(lines + 1)) { fail Problem.damaged }
+  around = read_part(log, offset - 1, 2)
+  if not plain.ends_line(around[0], around[1], @header.lone_cr) { fail Problem.stale }
+  offset
+}
+
+// Returns the offset in the log that comes after this many whole lines.
+fn Index.offset_after(self, lines: Size) -> Size {
+  require lines <= @line_count
+
+  if lines == @line_count { return @header.log_size }
+  offset = read_part(@file, header_size + lines * field_size, field_size).load_le64(0)
+  if offset >= u64(@header.log_size) { fail Problem.damaged }
+  Int(offset)
 }

@@ -6,17 +6,19 @@ import settings
 import system
 import ./chunks
 import ./index
+import ./range { LineRange }
 
-// Saves in INDEX the offsets at which LOG's lines start.
+// Saves in INDEX the offsets at which LOG's lines start, or uses them to print some lines.
 data Options {
   log: cli.File,
   index: cli.File,
+  lines: LineRange?,       // print line N, lines FIRST:LAST, or FIRST: to the end
   lone_cr: Bool,           // count a CR with no LF after it as a line ending
   chunk_size: ByteCount?,  // bytes to read at a time, such as 4096 or 1M (default: 256K)
 }
 
 Options is cli.Cli {
-  log as "LOG", index as "INDEX", chunk_size as "--chunk-size SIZE"
+  log as "LOG", index as "INDEX", lines as "-l --lines RANGE", chunk_size as "--chunk-size SIZE"
 }
 
 type ByteCount { bytes: chunks.ChunkSize }
@@ -31,11 +33,41 @@ ByteCount is Shown, FromText {
   }
 }
 
+// The ways that an index in good order can't answer what was asked.
+type Refusal = past_end(first: Int, line_count: Size) | built_without_lone_cr
+
+fn Refusal.message(self) -> Text {
+  match self {
+    :past_end(first, line_count) => "it has {line_count.with_noun("line")}, so no line {first}"
+    :built_without_lone_cr => "it was built without --lone-cr, so index the log again"
+  }
+}
+
+fn print_lines(log: io.File, index_path: Path, range: LineRange, lone_cr: Bool) {
+  saved = index.open(index_path, log)
+  if lone_cr and not saved.counts_lone_cr() { fail Refusal.built_without_lone_cr }
+  last =
+    range.last_within(saved.line_count) else fail Refusal.past_end(range.first, saved.line_count)
+
+  (start, end) = saved.locate(log, range.first, last)
+  var reached = start
+  io.with_stdout(add => log.read_with(start, end - start, bytes => {
+    add(bytes)
+    reached += bytes.size
+  }))
+
+  if reached < end { fail log.error(:changed) }
+}
+
 fn run(options: Options) {
   log = io.open(options.log.path())
-  chunk_size = options.chunk_size?.bytes else chunks.default_size
-  line_count = index.build(log, options.index.path(), chunk_size, options.lone_cr)
-  Console.print(line_count.with_noun("line"))
+  if options.lines is some(range) {
+    print_lines(log, options.index.path(), range, options.lone_cr)
+  } else {
+    chunk_size = options.chunk_size?.bytes else chunks.default_size
+    line_count = index.build(log, options.index.path(), chunk_size, options.lone_cr)
+    Console.print(line_count.with_noun("line"))
+  }
 }
 
 fn report_failure(message: Str) -> u8 { io.report(1, "lineindex: {system.unquoted_line(message)}") }
@@ -46,6 +78,7 @@ fn main() -> u8 {
     return report_failure(match failure {
       io.Error(e) => e.unquoted()
       index.Problem(problem) => "{options.index.text()}: {problem.message}"
+      Refusal(refusal) => "{options.index.text()}: {refusal.message()}"
     })
   }
 

@@ -2,6 +2,7 @@
 
 import server/scenarios {
   CommandResult, check_all_or_nothing, check_concurrent, read_file, read_file_bytes, run_command,
+  start_command, write_file,
 }
 
 // Runs a test's commands on a machine that has one file, named "log".
@@ -18,8 +19,8 @@ fn refused(message: Str) -> CommandResult {
 // Reads "idx" as a viewer would, by the layout in README.md.
 fn saved_offsets() -> List<Int> {
   bytes = read_file_bytes("idx") else panic("no index was saved")
-  expect bytes.starts_with("LINEIDX1")
-  fields = bytes[24..].load_le64s(field => Int(field))
+  expect bytes.starts_with("LINEIDX1") and bytes.ends_with("LINE_END")
+  fields = bytes[24..bytes.size - 8].load_le64s(field => Int(field))
   expect fields.last() == fields.size - 1
   copy fields[..fields.size - 1]
 }
@@ -76,4 +77,121 @@ test "whatever fails, the index is the old one or the new one" with scenarios {
 
 test "two runs at once act as if one ran after the other" with scenarios {
   with_log("a\rb\nc\n", () => check_concurrent("log idx", "log idx --lone-cr"))
+}
+
+test "a range is printed with its endings as they are" with scenarios {
+  with_log("one\r\ntwo\rthree\n\nlast", () => {
+    expect run_command("log idx") == printed("4 lines\n")
+    expect run_command("log idx --lines 1") == printed("one\r\n")
+    expect run_command("log idx --lines 2:3") == printed("two\rthree\n\n")
+    expect run_command("log idx --lines 3:") == printed("\nlast")
+    expect run_command("log idx --lines 4:9223372036854775807") == printed("last")
+    expect run_command("log idx --lines 5") == refused("idx: it has 4 lines, so no line 5")
+    expect run_command("log idx --lines 3:2").exit_code == 2
+  })
+}
+
+test "the index remembers whether a lone CR ends a line" with scenarios {
+  with_log("a\rb\n", () => {
+    expect run_command("log idx").exit_code == 0
+    expect run_command("log idx --lines 1 --lone-cr")
+      == refused("idx: it was built without --lone-cr, so index the log again")
+
+    expect run_command("log idx --lone-cr").exit_code == 0
+    expect run_command("log idx --lines 2") == printed("b\n")
+    expect run_command("log idx --lines 2 --lone-cr") == printed("b\n")
+  })
+}
+
+table Piece | text: Str {
+  lf        | "\n"
+  cr        | "\r"
+  word      | "word"
+  sentence  | "enough text that a few of these fill a block"
+}
+
+// A model that shares nothing with the scan: it peels off one line and its ending at a time.
+fn split_lines(text: Str, lone_cr: Bool) -> List<Text> {
+  endings: List<Text> = if lone_cr { ["\r\n", "\n", "\r"] } else { ["\r\n", "\n"] }
+  var lines = List<Text>(), rest = text
+  while not rest.is_empty() {
+    var size = 0
+    while size < rest.size and not endings.any(ending => rest[size..].starts_with(ending)) {
+      size += 1
+    }
+
+    size += endings.first_where(ending => rest[size..].starts_with(ending))?.size else 0
+    lines.push(rest[..size])
+    rest = rest[size..]
+  }
+
+  lines
+}
+
+test "ranges match a simple model" (
+  pieces: List<Piece>,
+  lone_cr: Bool,
+  chunk: u8,
+  skipped: u8,
+  more: u8,
+) with scenarios {
+  text = pieces.map(piece => piece.text).join("")
+  lines = split_lines(text, lone_cr)
+  first = 1 + Int(skipped) % (lines.size + 1)
+  last = first + more % 8
+  with_log(text, () => {
+    flag = if lone_cr { "--lone-cr" } else { "" }
+    count = lines.size.with_noun("line")
+    expect run_command("log idx --chunk-size {1 + Int(chunk)} {flag}") == printed("{count}\n")
+    expect run_command("log idx --lines {first}:{last}")
+      == if first > lines.size {
+        refused("idx: it has {count}, so no line {first}")
+      } else {
+        printed(lines[first - 1..min(last, lines.size)].join(""))
+      }
+  })
+}
+
+test "printing needs an index" with scenarios {
+  with_log("a\n", () => {
+    expect run_command("log idx --lines 1") == refused("idx: no such file or folder")
+    expect run_command("log log --lines 1") == refused("log: it isn't a line index")
+  })
+}
+
+test "an index that was cut short is refused" with scenarios {
+  // Each of this log's offsets equals the number of offsets before it, and so looks like a count.
+  with_log("\n\n\n\n", () => {
+    expect run_command("log idx").exit_code == 0
+    whole = read_file_bytes("idx") else panic("no index was saved")
+    for size in 8..whole.size {
+      write_file("idx", whole[..size])
+      expect run_command("log idx --lines 1")
+        == refused("idx: it's damaged, so index the log again")
+    }
+  })
+}
+
+test "a flipped bit in an index gives the right lines or an error" with scenarios {
+  bit = u8(1) << each(0..8)
+  with_log("a\nb\nc\n\n\ndd\r\ne\nf\n", () => {
+    expect run_command("log idx").exit_code == 0
+    whole = read_file_bytes("idx") else panic("no index was saved")
+    for at in 0..whole.size {
+      var damaged = copy whole
+      damaged[at] ^= bit
+      write_file("idx", damaged)
+      outcome = run_command("log idx --lines 3:6")
+      expect outcome == printed("c\n\n\ndd\r\n") or (outcome.exit_code, outcome.stdout) == (1, "")
+    }
+  })
+}
+
+test "a reader that goes away ends the tool with 141" with scenarios {
+  with_log("a\n", () => {
+    expect run_command("log idx").exit_code == 0
+    process = start_command("log idx --lines 1")
+    process.close_output()
+    expect process.wait_for_exit(1m) == 141
+  })
 }
