@@ -1,8 +1,10 @@
 // The index file. README.md gives its layout, for viewers that read it themselves.
 
 import io
+import system { FileTime }
 import ./chunks
 import ./plain
+import ./snapshot { Snapshot }
 
 const magic = "LINEIDX1"
 
@@ -11,7 +13,7 @@ const end_mark = "LINE_END"
 
 // Every field is a little-endian number of this many bytes.
 const field_size = 8
-const header_size = 3 * field_size
+const header_size = 7 * field_size
 const trailer_size = 2 * field_size
 
 pub table Problem | message: Str {
@@ -22,16 +24,35 @@ pub table Problem | message: Str {
   stale           | "it doesn't match the log, so index the log again"
 }
 
-data Header { lone_cr: Bool, log_size: Size }
+data Header { lone_cr: Bool, log: Snapshot }
 
-fn Header.encode(self) -> List<u8> { concat([magic, encode_fields([Int(@lone_cr), @log_size])]) }
+fn Header.encode(self) -> List<u8> {
+  fields = [
+    Int(@lone_cr),
+    @log.size,
+    @log.modified.seconds,
+    @log.modified.subsecond_nanos,
+    @log.inode,
+    Int(@log.tail_checksum),
+  ]
+  concat([magic, encode_fields(fields)])
+}
 
 fn decode_header(bytes: [u8]) -> Header? {
   require bytes.size == header_size
 
-  [_, lone_cr, log_size] = bytes.load_le64s(field => Int.wrap(field)) else return none
-  if lone_cr is not (0 | 1) { return none }
-  Header { lone_cr: lone_cr == 1, log_size: try Size.of(log_size) }
+  fields = bytes[magic.size..].load_le64s(field => Int.wrap(field))
+  [lone_cr, size, seconds, nanos, inode, checksum] = fields else panic("a header has six numbers")
+  if lone_cr is not (0 | 1) or nanos is not 0..=999_999_999 { return none }
+
+  log = Snapshot {
+    size: try Size.of(size),
+    modified: FileTime.from_seconds(seconds, nanos),
+    inode,
+    tail_checksum: try u32.of(checksum),
+  }
+
+  Header { lone_cr: lone_cr == 1, log }
 }
 
 fn encode_fields(numbers: [Int]) -> List<u8> {
@@ -43,6 +64,7 @@ fn encode_fields(numbers: [Int]) -> List<u8> {
 fn encode_trailer(line_count: Int) -> List<u8> { concat([encode_fields([line_count]), end_mark]) }
 
 fn starts_with_magic(file: io.File) -> Bool {
+  if file.stat().kind is not :file { return false }  // Reading a pipe could wait forever.
   file.read_exact(0, magic.size) is some(start) and start == magic.bytes
 }
 
@@ -50,26 +72,25 @@ fn starts_with_magic(file: io.File) -> Bool {
 fn check_replaceable(log: io.File, path: Path) {
   existing = io.stat(path) else return
   if existing.is_same_file(log.stat()) { fail Problem.is_the_log }
-  if existing.kind is not :file or not starts_with_magic(io.open(path)) {
-    fail Problem.would_overwrite
-  }
+  if not starts_with_magic(io.open(path)) { fail Problem.would_overwrite }
 }
 
-// Saves an index of `log` at `path`, and returns the number of lines. If it fails or is killed,
-// whatever was at `path` stays.
+// Saves an index of `log` at `path`, and returns the number of lines. What's added to the log
+// meanwhile is left out. If it fails or is killed, `path` never has part of an index.
 pub fn build(log: io.File, path: Path, chunk_size: chunks.ChunkSize, lone_cr: Bool) -> Int {
   claim before io.save_with(saved, _, _) { check_replaceable(path: saved) returned _ }
 
   check_replaceable(log, path)
-  header = Header { lone_cr, log_size: log.size() }
+  header = Header { lone_cr, log: Snapshot.of(log) }
   var line_count = 0
   io.save_with(path, add => {
     add(header.encode())
-    chunks.scan(log, header.log_size, chunk_size, lone_cr, starts => {
+    chunks.scan(log, header.log.size, chunk_size, lone_cr, starts => {
       add(encode_fields(starts))
       line_count += starts.size
     })
 
+    if header.log.change_in(log) is :rewritten { fail log.error(:changed) }
     add(encode_trailer(line_count))
   })
 
@@ -77,7 +98,12 @@ pub fn build(log: io.File, path: Path, chunk_size: chunks.ChunkSize, lone_cr: Bo
 }
 
 // An index that's open for reading. Only the offsets that are asked for are ever read.
-pub type Index { file: io.File, header: Header, pub readonly line_count: Size }
+pub type Index {
+  file: io.File,
+  header: Header,
+  pub readonly line_count: Size,
+  pub readonly log_has_grown: Bool,
+}
 
 pub fn open(path: Path, log: io.File) -> Index {
   file = io.open(path)
@@ -90,8 +116,9 @@ pub fn open(path: Path, log: io.File) -> Index {
   if trailer != encode_trailer(line_count) { fail Problem.damaged }
 
   header = decode_header(read_part(file, 0, header_size)) else fail Problem.damaged
-  if header.log_size != log.size() { fail Problem.stale }
-  Index { file, header, line_count }
+  change = header.log.change_in(log)
+  if change is :rewritten { fail Problem.stale }
+  Index { file, header, line_count, log_has_grown: change is :appended }
 }
 
 // Reads bytes that the file's size has already shown to be there.
@@ -130,8 +157,8 @@ fn Index.checked_offset_after(self, log: io.File, lines: Size) -> Size {
 fn Index.offset_after(self, lines: Size) -> Size {
   require lines <= @line_count
 
-  if lines == @line_count { return @header.log_size }
+  if lines == @line_count { return @header.log.size }
   offset = read_part(@file, header_size + lines * field_size, field_size).load_le64(0)
-  if offset >= u64(@header.log_size) { fail Problem.damaged }
+  if offset >= u64(@header.log.size) { fail Problem.damaged }
   Int(offset)
 }

@@ -7,6 +7,7 @@ import system
 import ./chunks
 import ./index
 import ./range { LineRange }
+import ./snapshot
 
 // Saves in INDEX the offsets at which LOG's lines start, or uses them to print some lines.
 data Options {
@@ -46,9 +47,12 @@ fn Refusal.message(self) -> Text {
 fn print_lines(log: io.File, index_path: Path, range: LineRange, lone_cr: Bool) {
   saved = index.open(index_path, log)
   if lone_cr and not saved.counts_lone_cr() { fail Refusal.built_without_lone_cr }
+  if saved.log_has_grown and range.reaches(saved.line_count) {
+    Log.line("lineindex: the log has grown since it was indexed, and what was added is left out")
+  }
+
   last =
     range.last_within(saved.line_count) else fail Refusal.past_end(range.first, saved.line_count)
-
   (start, end) = saved.locate(log, range.first, last)
   var reached = start
   io.with_stdout(add => log.read_with(start, end - start, bytes => {
@@ -60,7 +64,7 @@ fn print_lines(log: io.File, index_path: Path, range: LineRange, lone_cr: Bool) 
 }
 
 fn run(options: Options) {
-  log = io.open(options.log.path())
+  log = snapshot.open_log(options.log.path())
   if options.lines is some(range) {
     print_lines(log, options.index.path(), range, options.lone_cr)
   } else {
@@ -77,6 +81,7 @@ fn main() -> u8 {
   run(options) catch failure {
     return report_failure(match failure {
       io.Error(e) => e.unquoted()
+      snapshot.NotAFile(_) => "{options.log.text()}: it isn't a regular file"
       index.Problem(problem) => "{options.index.text()}: {problem.message}"
       Refusal(refusal) => "{options.index.text()}: {refusal.message()}"
     })

@@ -20,7 +20,7 @@ fn refused(message: Str) -> CommandResult {
 fn saved_offsets() -> List<Int> {
   bytes = read_file_bytes("idx") else panic("no index was saved")
   expect bytes.starts_with("LINEIDX1") and bytes.ends_with("LINE_END")
-  fields = bytes[24..bytes.size - 8].load_le64s(field => Int(field))
+  fields = bytes[56..bytes.size - 8].load_le64s(field => Int(field))
   expect fields.last() == fields.size - 1
   copy fields[..fields.size - 1]
 }
@@ -193,5 +193,17 @@ test "a reader that goes away ends the tool with 141" with scenarios {
     process = start_command("log idx --lines 1")
     process.close_output()
     expect process.wait_for_exit(1m) == 141
+  })
+}
+
+test "a log that was rewritten is refused until it's indexed again" with scenarios {
+  with_log("a\nb\n", () => {
+    expect run_command("log idx").exit_code == 0
+    write_file("log", each("c\n", "c\nd\n", "c\nd\ne\n"))
+    expect run_command("log idx --lines 1")
+      == refused("idx: it doesn't match the log, so index the log again")
+
+    expect run_command("log idx").exit_code == 0
+    expect run_command("log idx --lines 1") == printed("c\n")
   })
 }

@@ -25,6 +25,9 @@ pub LineRange is Shown, FromText {
 
 fn parse_line_number(text: Str) -> LineNumber? { LineNumber.of(try text.parse_digits(10)) }
 
+// Whether the range goes at least as far as this line.
+pub fn LineRange.reaches(self, line: Int) -> Bool { @last is not some(last) or last >= line }
+
 // Returns the last line of the range that a file has, or none if it has none of them.
 pub fn LineRange.last_within(self, line_count: Size) -> LineNumber? {
   if @first > line_count { return none }

@@ -1,11 +1,56 @@
 #!/bin/sh
-# Tries the built program, $PROGRAM, on small files. It runs in an empty folder.
+# Tries the built program, $PROGRAM, on what needs a real disk: logs that change, pipes and links.
+# It runs in an empty folder.
 set -eu
 
-printf 'one\r\ntwo\rthree\nfour' > log
-test "$("$PROGRAM" log idx)" = '3 lines'
-test "$("$PROGRAM" --chunk-size 4 --lone-cr log idx)" = '4 lines'
+# expect CODE OUTPUT MESSAGE ARGUMENT... runs the program. OUTPUT is a printf format for all that it
+# prints, and MESSAGE is part of its standard error, or '' if there's none.
+expect() {
+  expected_code=$1 message=$3
+  printf "$2" > expected
+  shift 3
+  code=0
+  "$PROGRAM" "$@" > out 2> err || code=$?
+  if [ "$code" = "$expected_code" ] && cmp -s expected out; then
+    if [ -z "$message" ] && [ ! -s err ]; then return; fi
+    if [ -n "$message" ] && grep -qF -- "$message" err; then return; fi
+  fi
+  echo "$*: exited with $code, and printed: $(cat out err)"
+  exit 1
+}
 
-printf 'two\rthree\n' > expected
-"$PROGRAM" --lines 2:3 log idx > out
-cmp expected out
+printf 'one\r\ntwo\rthree\nfour' > log
+expect 0 '3 lines\n' '' log idx
+expect 0 '4 lines\n' '' --chunk-size 4 --lone-cr log idx
+expect 0 'two\rthree\n' '' --lines 2:3 log idx
+
+# A log that has grown is shown as it was, with a warning if the range reaches its old end.
+printf 'teen\nfifteen\n' >> log
+expect 0 'two\r' '' log idx --lines 2
+expect 0 'three\nfour' 'has grown' log idx --lines 3:
+expect 1 '' 'has grown' log idx --lines 5
+expect 0 '5 lines\n' '' log idx --lone-cr
+expect 0 'fourteen\nfifteen\n' '' log idx --lines 4:
+
+# These changes are far from the end of the log, where the checksum can't see them.
+seq 10000 > log
+touch -t 202001010000 log
+expect 0 '10,000 lines\n' '' log idx
+cp -p log copy
+expect 0 '9000\n' '' copy idx --lines 9000
+printf '1 2' | dd of=log conv=notrunc 2> /dev/null
+expect 1 '' "doesn't match" log idx --lines 9000
+echo 10001 | cat log - > edited
+mv edited log
+expect 1 '' "doesn't match" log idx --lines 9000
+
+mkfifo pipe
+mkdir folder
+ln -s log link
+expect 1 '' 'regular file' pipe idx
+expect 1 '' 'regular file' folder idx
+expect 1 '' 'regular file' pipe idx --lines 1
+expect 1 '' 'left alone' log pipe
+expect 1 '' "isn't a line index" log pipe --lines 1
+expect 1 '' 'the log itself' log link
+if [ -r /proc/version ]; then expect 1 '' 'regular file' /proc/version idx; fi

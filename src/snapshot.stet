@@ -1,0 +1,49 @@
+// What an index remembers about its log, to tell later whether the offsets still hold, without
+// reading the whole log again.
+
+import crc
+import io
+import system { FileTime }
+
+// The checksum covers this many bytes at the end. An insertion or a deletion anywhere before them
+// moves other bytes there.
+const tail_size = 4096
+
+pub data Snapshot { size: Size, modified: FileTime, inode: Int, tail_checksum: u32 }
+
+pub type Change = unchanged | appended | rewritten
+
+pub type NotAFile {}
+
+// Refuses what has no fixed offsets to seek to, such as a pipe.
+pub fn open_log(path: Path) -> io.File {
+  log = io.open(path)
+  if log.stat().kind is not :file { fail NotAFile {} }
+
+  // A file in /proc has bytes to read, though its size stays zero. A log that has only just been
+  // written to has a size by the time it's asked again.
+  if log.size() == 0 and log.read_exact(0, 1) is not none and log.size() == 0 { fail NotAFile {} }
+
+  log
+}
+
+pub fn Snapshot.of(log: io.File) -> Snapshot {
+  stat = log.stat()
+  tail_checksum = checksum_before(log, stat.size) else fail log.error(:changed)
+  Snapshot { size: stat.size, modified: stat.modified, inode: stat.inode, tail_checksum }
+}
+
+// Returns none if the log has fewer than `end` bytes.
+fn checksum_before(log: io.File, end: Size) -> u32? {
+  size = min(end, tail_size)
+  crc.crc32c(0, try log.read_exact(end - size, size))
+}
+
+pub fn Snapshot.change_in(self, log: io.File) -> Change {
+  now = log.stat()
+  if checksum_before(log, @size) != @tail_checksum { return :rewritten }
+
+  // The inode isn't compared here, so that a log can be moved or copied along with its time.
+  if now.size == @size and now.modified == @modified { return :unchanged }
+  if now.size > @size and now.inode == @inode { :appended } else { :rewritten }
+}
