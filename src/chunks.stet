@@ -7,6 +7,9 @@
 import cores
 import io
 import ./fast
+import ./plain { starts_between }
+
+part proofs/chunks
 
 pub type ChunkSize = Size where it >= 1
 
@@ -18,21 +21,66 @@ const batch_bytes = 16 << 20
 const max_batch_chunks = 64
 
 // Passes `visit` the offsets at which lines start in the first `size` bytes of `log`, in order and
-// a chunk at a time. Fails with `changed` if the log is shorter than that.
+// a chunk at a time. Fails with `changed` if the log is shorter than that. The result exists only
+// in proofs, and is all that `visit` was given.
 pub fn scan<E>(
   log: io.File,
   size: Size,
   chunk_size: ChunkSize,
   lone_cr: Bool,
   visit: fn([Int]) fails E | io.Error,
-) fails E | io.Error {
-  batch_size = chunk_size * (batch_bytes / chunk_size).clamp(1, max_batch_chunks)
-  for from in 0..size by batch_size {
-    to = min(from + batch_size, size)
-    for starts in scan_batch(log, from, to, chunk_size, lone_cr) { visit(starts) }
+) -> ProofOnly<List<Int>> fails E | io.Error {
+  // If the log holds `text` throughout, these are its bytewise offsets, whatever the chunk size.
+  claim every text: List<u8> {
+    if succeeds and io.holds(log.name, text) { result == starts_between(text, 0, size, lone_cr) }
   }
+
+  batch_size = chunk_size * (batch_bytes / chunk_size).clamp(1, max_batch_chunks)
+  var from: Size = 0
+  spec var visited: List<Int> = []
+  while from < size {
+    invariant from <= size
+    invariant every text: List<u8> {
+      if io.holds(log.name, text) { visited == starts_between(text, 0, from, lone_cr) }
+    }
+
+    to = min(from + batch_size, size)
+    for i, starts in scan_batch(log, from, to, chunk_size, lone_cr) {
+      invariant every text: List<u8> {
+        if io.holds(log.name, text) {
+          visited == starts_between(text, 0, boundary(from, to, chunk_size, i), lone_cr)
+        }
+      }
+
+      visit(starts)
+      spec visited = visited + starts
+      prove every text: List<u8> {
+        if io.holds(log.name, text) {
+          visited == starts_between(text, 0, boundary(from, to, chunk_size, i + 1), lone_cr)
+        }
+      } by {
+        starts_join(
+          text,
+          0,
+          boundary(from, to, chunk_size, i),
+          boundary(from, to, chunk_size, i + 1),
+          lone_cr,
+        )
+      }
+    }
+
+    from = to
+  }
+
+  proof_only(visited)
 }
 
+// Where chunk `i` of `from..to` begins, and the one before it ends.
+spec fn boundary(from: Int, to: Int, chunk_size: Int, i: Int) -> Int {
+  min(from + i * chunk_size, to)
+}
+
+// Returns a list of offsets for each chunk of `from..to`.
 fn scan_batch(
   log: io.File,
   from: Size,
@@ -40,19 +88,66 @@ fn scan_batch(
   chunk_size: ChunkSize,
   lone_cr: Bool,
 ) -> List<List<Int>> {
-  var chunk_starts = List<Size>()
-  for at in from..to by chunk_size { chunk_starts.push(at) }
+  require from < to
+  claim never uses files except [files.read]
+  claim if succeeds { boundary(from, to, chunk_size, result.size) == to }
+  claim every text: List<u8> {
+    if succeeds and io.holds(log.name, text) {
+      every i in 0..result.size {
+        result[i] == starts_between(
+          text,
+          boundary(from, to, chunk_size, i),
+          boundary(from, to, chunk_size, i + 1),
+          lone_cr,
+        )
+      }
+    }
+  }
+
+  chunk_starts = List.filled_by((to - from).ceil_div(chunk_size), i => from + i * chunk_size)
   cores.map(chunk_starts, at => scan_chunk(log, at, min(at + chunk_size, to), lone_cr))
 }
 
 // Returns the offsets in `from..to` at which a line starts.
 fn scan_chunk(log: io.File, from: Size, to: Size, lone_cr: Bool) -> List<Int> {
   require from < to
+  claim every text: List<u8> {
+    if succeeds and io.holds(log.name, text) { result == starts_between(text, from, to, lone_cr) }
+  }
 
   window_start = max(from - 1, 0)
   window = log.read_exact(window_start, to - window_start) else fail log.error(:changed)
+  starts_in_window(window, from, lone_cr)
+}
+
+fn starts_in_window(window: [u8], from: Size, lone_cr: Bool) -> List<Int> {
+  require window.size > 0
+  claim every text: List<u8> {
+    if appears_at(text, window, max(from - 1, 0)) {
+      result == starts_between(text, from, max(from - 1, 0) + window.size, lone_cr)
+    }
+  }
+
   starts = fast.line_starts(window, lone_cr)
+  prove starts == starts_between(window, 0, window.size, lone_cr)
+  prove every text: List<u8> {
+    if appears_at(text, window, 0) { starts == starts_between(text, 0, window.size, lone_cr) }
+  } by {
+    prefix_has_same_starts(text, window, window.size, lone_cr)
+  }
+
   if from == 0 { return starts }
+  window_start = from - 1
+  proof starts_join(window, 0, 1, window.size, lone_cr)
+  prove starts[1..] == starts_between(window, 1, window.size, lone_cr)
+  prove every text: List<u8> {
+    if appears_at(text, window, window_start) {
+      starts[1..].map(start => window_start + start)
+        == starts_between(text, from, window_start + window.size, lone_cr)
+    }
+  } by {
+    window_has_same_starts(text, window, window_start, window.size, lone_cr)
+  }
 
   // The window's first byte seems to start a line, but it belongs to the chunk before.
   starts[1..].map(start => window_start + start)

@@ -6,7 +6,7 @@ with Fs, Disk, FileInfo, FileControl = FakeDisk.new()
 fn scanned(text: [u8], size: Size, chunk_size: ChunkSize, lone_cr: Bool) -> List<Int> {
   Fs.files["log"] = copy text
   var found = List<Int>()
-  scan(io.open("log"), size, chunk_size, lone_cr, starts => found.extend(starts))
+  _ = scan(io.open("log"), size, chunk_size, lone_cr, starts => found.extend(starts))
   found
 }
 

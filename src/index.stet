@@ -85,7 +85,7 @@ pub fn build(log: io.File, path: Path, chunk_size: chunks.ChunkSize, lone_cr: Bo
   var line_count = 0
   io.save_with(path, add => {
     add(header.encode())
-    chunks.scan(log, header.log.size, chunk_size, lone_cr, starts => {
+    _ = chunks.scan(log, header.log.size, chunk_size, lone_cr, starts => {
       add(encode_fields(starts))
       line_count += starts.size
     })

@@ -13,12 +13,24 @@ pub spec fn is_line_start(text: [u8], at: Int, lone_cr: Bool) -> Bool {
   is_after_lf or (lone_cr and is_after_lone_cr)
 }
 
+// The offsets in `from..to` at which a line starts, in order.
+pub spec fn starts_between(text: [u8], from: Int, to: Int, lone_cr: Bool) -> List<Int> {
+  decreases to - from
+
+  if to <= from { return [] }
+  earlier = starts_between(text, from, to - 1, lone_cr)
+  if is_line_start(text, to - 1, lone_cr) { earlier + [to - 1] } else { earlier }
+}
+
 // Whether `byte` is the last of a line ending, given the byte that follows it.
 pub fn ends_line(byte: u8, next: u8, lone_cr: Bool) -> Bool {
   byte == '\n' or (lone_cr and byte == '\r' and next != '\n')
 }
 
 pub fn line_starts(text: [u8], lone_cr: Bool) -> List<Int> {
+  claim never panics
+  claim terminates
+  claim result == starts_between(text, 0, text.size, lone_cr)
   claim every start in result { is_line_start(text, start, lone_cr) }
   claim every at in 0..text.size {
     if is_line_start(text, at, lone_cr) { result.has(at) }
@@ -26,10 +38,18 @@ pub fn line_starts(text: [u8], lone_cr: Bool) -> List<Int> {
 
   claim every i in 1..result.size { result[i - 1] < result[i] }
 
+  // Whatever the rule says, no byte is outside a line, no CR LF is split, and a CR ends nothing
+  // unless the user asked.
+  claim if text.is_empty() { result.is_empty() } else { result.first() == 0 }
+  claim every start in result { not appears_at(text, "\r\n", start - 1) }
+  claim every start in result { lone_cr or start == 0 or text[start - 1] == '\n' }
+
   if text.is_empty() { return [] }
 
   var starts: List<Int> = [0]
   for at in 0..text.size - 1 {
+    invariant starts == starts_between(text, 0, at + 1, lone_cr)
+
     if ends_line(text[at], text[at + 1], lone_cr) { starts.push(at + 1) }
   }
 
