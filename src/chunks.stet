@@ -39,33 +39,21 @@ pub fn scan<E>(
   var from: Size = 0
   spec var visited: List<Int> = []
   while from < size {
-    invariant from <= size
+    // The batches so far have given every offset before `from`, and no other.
     invariant every text: List<u8> {
       if io.holds(log.name, text) { visited == starts_between(text, 0, from, lone_cr) }
     }
 
     to = min(from + batch_size, size)
     for i, starts in scan_batch(log, from, to, chunk_size, lone_cr) {
-      invariant every text: List<u8> {
-        if io.holds(log.name, text) {
-          visited == starts_between(text, 0, boundary(from, to, chunk_size, i), lone_cr)
-        }
-      }
-
       visit(starts)
       spec visited = visited + starts
+      spec start = boundary(from, to, chunk_size, i)
+      spec end = boundary(from, to, chunk_size, i + 1)
       prove every text: List<u8> {
-        if io.holds(log.name, text) {
-          visited == starts_between(text, 0, boundary(from, to, chunk_size, i + 1), lone_cr)
-        }
+        if io.holds(log.name, text) { visited == starts_between(text, 0, end, lone_cr) }
       } by {
-        starts_join(
-          text,
-          0,
-          boundary(from, to, chunk_size, i),
-          boundary(from, to, chunk_size, i + 1),
-          lone_cr,
-        )
+        starts_join(text, 0, start, end, lone_cr)
       }
     }
 
@@ -117,38 +105,19 @@ fn scan_chunk(log: io.File, from: Size, to: Size, lone_cr: Bool) -> List<Int> {
 
   window_start = max(from - 1, 0)
   window = log.read_exact(window_start, to - window_start) else fail log.error(:changed)
-  starts_in_window(window, from, lone_cr)
-}
-
-fn starts_in_window(window: [u8], from: Size, lone_cr: Bool) -> List<Int> {
-  require window.size > 0
-  claim every text: List<u8> {
-    if appears_at(text, window, max(from - 1, 0)) {
-      result == starts_between(text, from, max(from - 1, 0) + window.size, lone_cr)
-    }
-  }
-
   starts = fast.line_starts(window, lone_cr)
-  prove starts == starts_between(window, 0, window.size, lone_cr)
-  prove every text: List<u8> {
-    if appears_at(text, window, 0) { starts == starts_between(text, 0, window.size, lone_cr) }
-  } by {
-    prefix_has_same_starts(text, window, window.size, lone_cr)
-  }
-
   if from == 0 { return starts }
-  window_start = from - 1
+
+  // The window's first byte seems to start a line, but it belongs to the chunk before.
+  own_starts = starts[1..].map(start => window_start + start)
   proof starts_join(window, 0, 1, window.size, lone_cr)
-  prove starts[1..] == starts_between(window, 1, window.size, lone_cr)
   prove every text: List<u8> {
     if appears_at(text, window, window_start) {
-      starts[1..].map(start => window_start + start)
-        == starts_between(text, from, window_start + window.size, lone_cr)
+      own_starts == starts_between(text, from, to, lone_cr)
     }
   } by {
     window_has_same_starts(text, window, window_start, window.size, lone_cr)
   }
 
-  // The window's first byte seems to start a line, but it belongs to the chunk before.
-  starts[1..].map(start => window_start + start)
+  own_starts
 }

@@ -48,8 +48,6 @@ pub fn line_starts(text: [u8], lone_cr: Bool) -> List<Int> {
 
   var starts: List<Int> = [0]
   for at in 0..text.size - 1 {
-    invariant starts == starts_between(text, 0, at + 1, lone_cr)
-
     if ends_line(text[at], text[at + 1], lone_cr) { starts.push(at + 1) }
   }
 

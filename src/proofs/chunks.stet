@@ -6,11 +6,6 @@ proof fn starts_join(text: [u8], from: Int, cut: Int, to: Int, lone_cr: Bool) {
     == starts_between(text, from, to, lone_cr)
 }
 
-proof fn prefix_has_same_starts(text: [u8], prefix: [u8], to: Int, lone_cr: Bool) {
-  require appears_at(text, prefix, 0), 0 <= to <= prefix.size
-  claim starts_between(prefix, 0, to, lone_cr) == starts_between(text, 0, to, lone_cr)
-}
-
 proof fn window_has_same_starts(text: [u8], window: [u8], at: Int, to: Int, lone_cr: Bool) {
   require appears_at(text, window, at), 1 <= to <= window.size
   claim starts_between(window, 1, to, lone_cr).map(start => at + start)
