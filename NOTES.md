@@ -13,3 +13,19 @@
 4. No line is left out: a last line without an ending is indexed, and an empty file has no lines.
 5. When I ask for a range, I get exactly those lines' bytes, or an error.
 6. Indexing never harms my log, and never leaves half an index.
+
+## Other rules
+- A range that runs past the last line stops there. One that starts past it is an error.
+- Printing never builds or updates an index. `--lines` with `--lone-cr` is an error if the index was
+  built without it, and `--chunk-size` has no effect on printing.
+- A log matches its index if its last 4,096 indexed bytes are the same, and it either has the same
+  size and modification time, or is larger and has the same inode. So an edit in place that keeps
+  the length, followed by an append, can go unnoticed: only reading the whole log would show it.
+- What's added to a log during or after indexing is left out, even the rest of an unfinished last
+  line. A range that reaches the index's last line then gets a warning on standard error.
+- If the log stops matching while it's being indexed, that's an error, and no index is saved.
+- An existing INDEX is replaced only if it's a line index and isn't the log. Even an empty file is
+  left alone, since it may be a log.
+- A run that's killed may leave a hidden file beside INDEX, which the next run removes.
+- The log has to be a regular file. Pipes, folders and the files in /proc are refused.
+- In sizes, K, M and G are powers of 1,024. Memory use grows with the chunk size.
