@@ -7,55 +7,35 @@ const block_size = 64
 const ones: u64 = 0x0101_0101_0101_0101
 const low_seven_bits: u64 = 0x7f7f_7f7f_7f7f_7f7f
 
-// Multiplying by this moves the top bit of each byte into the word's top byte, in order.
-const gather_top_bits: u64 = 0x0002_0408_1020_4081
-
-// Returns a mask in which bit k is set if byte k of `word` is `wanted`.
-inline fn matches_in_word(word: u64, wanted: u8) -> u64 {
-  claim result < 256
-  claim every k in 0..8 { has_bit(result, k) == (byte_of(word, k) == wanted) } by bits
+// Tests eight bytes at once. Each byte of the result has its top bit set, unless that byte of
+// `word` is `wanted`.
+inline fn flag_other_bytes(word: u64, wanted: u8) -> u64 {
+  claim every k in 0..8 { (byte_of(result, k) < 0x80) == (byte_of(word, k) == wanted) } by bits
 
   difference = word ^ (ones *% u64(wanted))
 
   // The shorter `(difference - ones) & ~difference` would also mark some bytes beside a match.
-  // Here no carry leaves its byte, so just the bytes that are zero get their top bit set.
-  zeros = ~(((difference & low_seven_bits) +% low_seven_bits) | difference | low_seven_bits)
-  (zeros *% gather_top_bits) >> 56
+  // Here no carry leaves its byte.
+  ((difference & low_seven_bits) +% low_seven_bits) | difference
 }
 
-// Returns a mask in which bit k is set if `text[at + k]` is `wanted`. Joining eight words' masks
-// saves a branch for each word, which the processor would guess wrong about once in every line.
+// Returns a mask in which bit k is set if `text[at + k]` is `wanted`. The block's eight words are
+// tested side by side in vector registers, as long as each step has a loop of its own.
 inline fn matches_in_block(text: [u8], at: Size, wanted: u8) -> u64 {
   require at + block_size <= text.size
-  claim every k in 0..64 { has_bit(result, k) == (text[at + k] == wanted) }
+  tested claim every k in 0..64 { has_bit(result, k) == (text[at + k] == wanted) }
 
-  var found: u64 = 0
-  for word in 0..8 {
-    invariant every k in 0..64 {
-      has_bit(found, k) == (k < 8 * word and text[at + k] == wanted)
-    }
-
-    matches = matches_in_word(text.load_le64(at + 8 * word), wanted)
-    proof loaded_word_has_bytes(text, at + 8 * word)
-    proof joining_keeps_bits(found, matches, word)
-    found |= matches <<% (8 * word)
-  }
-
-  found
-}
-
-proof fn joining_keeps_bits(found: u64, matches: u64, word: Int) {
-  require matches < 256, 0 <= word < 8
-  claim every k in 0..64 {
-    has_bit(found | (matches <<% (8 * word)), k)
-      == (has_bit(found, k) or (8 * word <= k < 8 * word + 8 and has_bit(matches, k - 8 * word)))
-  } by bits
+  var words = [u64(0); 8], flags = [u8(0); block_size]
+  for k in 0..8 { words[k] = text.load_le64(at + 8 * k) }
+  for k in 0..8 { words[k] = flag_other_bytes(words[k], wanted) }
+  for k in 0..8 { flags.store_le64(8 * k, words[k]) }
+  masks.bitmask_x64(k => flags[k] < 0x80)
 }
 
 spec fn may_end_line(byte: u8, lone_cr: Bool) -> Bool { byte == '\n' or (lone_cr and byte == '\r') }
 
 pub simd fn line_starts(text: [u8], lone_cr: Bool) -> List<Int> {
-  claim same as plain.line_starts
+  tested claim same as plain.line_starts
 
   if text.is_empty() { return [] }
 
