@@ -17,8 +17,11 @@ data Options {
 
 Options is cli.Cli { log as "LOG" }
 
-fn scan_chunks(text: [u8], scan: fn([u8]) -> List<Int>) -> List<List<Int>> {
-  text.chunks(chunk_size).map(chunk => scan(chunk))
+// Returns how many lines the scans found.
+fn scan_chunks(text: [u8], scan: fn([u8]) -> Int) -> Int {
+  var count = 0
+  for chunk in text.chunks(chunk_size) { count += scan(chunk) }
+  count
 }
 
 fn main() -> u8 {
@@ -27,11 +30,16 @@ fn main() -> u8 {
   inputs = timing.inputs_with_size([log], "B", text => text.size)
   report = timing.run(timing.Options { time_per_case: 5s, rounds: 20 }, (edit bench) => {
     bench.time("bytewise", inputs, text => {
-      scan_chunks(text, chunk => plain.line_starts(chunk, options.lone_cr))
+      scan_chunks(text, chunk => plain.line_starts(chunk, options.lone_cr).size)
     })
 
     bench.time("word at a time", inputs, text => {
-      scan_chunks(text, chunk => fast.line_starts(chunk, options.lone_cr))
+      var offsets = List<u8>()
+      scan_chunks(text, chunk => {
+        offsets.clear()
+        fast.add_line_starts(edit offsets, chunk, 0, options.lone_cr)
+        offsets.size / fast.offset_size
+      })
     })
   })
 

@@ -5,9 +5,9 @@ with Fs, Disk, FileInfo, FileControl = FakeDisk.new()
 
 fn scanned(text: [u8], size: Size, chunk_size: ChunkSize, lone_cr: Bool) -> List<Int> {
   Fs.files["log"] = copy text
-  var found = List<Int>()
-  _ = scan(io.open("log"), size, chunk_size, lone_cr, starts => found.extend(starts))
-  found
+  var found = List<u8>()
+  scan(io.open("log"), size, chunk_size, lone_cr, offsets => found.extend(offsets))
+  fast.decode_offsets(found)
 }
 
 test "a CR LF is one ending wherever the chunks are cut" {

@@ -1,27 +1,38 @@
 // Where lines start, found eight bytes at a time. The answers are those of plain.stet.
 
+import hint
 import masks
 import ./plain
 
+// The scan writes each offset as the index has it, in this many little-endian bytes.
+pub const offset_size = 8
+
 const block_size = 64
+const prefetch_distance = 8 * block_size
+
+// The scan makes room for this many bytes of offsets at a time. One block may need an eighth of it.
+const room_step = 8 * block_size * offset_size
+
 const ones: u64 = 0x0101_0101_0101_0101
 const low_seven_bits: u64 = 0x7f7f_7f7f_7f7f_7f7f
 
+type Ascii = u8 where it < 0x80
+
 // Tests eight bytes at once. Each byte of the result has its top bit set, unless that byte of
 // `word` is `wanted`.
-inline fn flag_other_bytes(word: u64, wanted: u8) -> u64 {
+inline fn flag_other_bytes(word: u64, wanted: Ascii) -> u64 {
   claim every k in 0..8 { (byte_of(result, k) < 0x80) == (byte_of(word, k) == wanted) } by bits
 
-  difference = word ^ (ones *% u64(wanted))
+  difference = (word & low_seven_bits) ^ (ones *% u64(wanted))
 
   // The shorter `(difference - ones) & ~difference` would also mark some bytes beside a match.
   // Here no carry leaves its byte.
-  ((difference & low_seven_bits) +% low_seven_bits) | difference
+  (difference +% low_seven_bits) | word
 }
 
 // Returns a mask in which bit k is set if `text[at + k]` is `wanted`. The block's eight words are
 // tested side by side in vector registers, as long as each step has a loop of its own.
-inline fn matches_in_block(text: [u8], at: Size, wanted: u8) -> u64 {
+inline fn matches_in_block(text: [u8], at: Size, wanted: Ascii) -> u64 {
   require at + block_size <= text.size
   tested claim every k in 0..64 { has_bit(result, k) == (text[at + k] == wanted) }
 
@@ -32,51 +43,81 @@ inline fn matches_in_block(text: [u8], at: Size, wanted: u8) -> u64 {
   masks.bitmask_x64(k => flags[k] < 0x80)
 }
 
-spec fn may_end_line(byte: u8, lone_cr: Bool) -> Bool { byte == '\n' or (lone_cr and byte == '\r') }
+// Returns a mask in which bit k is set if `text[at + k]` is the last byte of a line ending.
+inline fn endings_in_block(text: [u8], at: Size, lone_cr: Bool) -> u64 {
+  require at + block_size < text.size
 
-pub simd fn line_starts(text: [u8], lone_cr: Bool) -> List<Int> {
-  tested claim same as plain.line_starts
+  line_feeds = matches_in_block(text, at, '\n')
+  if not lone_cr { return line_feeds }
 
-  if text.is_empty() { return [] }
+  before_line_feeds = (line_feeds >> 1) | (u64(text[at + block_size] == '\n') << 63)
+  line_feeds | (matches_in_block(text, at, '\r') & ~before_line_feeds)
+}
 
-  var starts: List<Int> = [0], block: Size = 0
+// Writes `first + k` for each bit k that's set in `mask`, and returns how many that is. What comes
+// after those in `room` is junk.
+inline fn store_offsets(edit room: [u8], first: Int, mask: u64) -> Size {
+  require room.size == block_size * offset_size, 0 <= first <= 1 << 62
 
-  // A byte is judged with the one after it, so a block never takes in the text's last byte.
-  while block + block_size < text.size {
-    invariant starts == plain.line_starts.after(block).starts
+  // Few blocks have more than two endings. It's quicker to write two offsets every time than to
+  // branch on how many there are, which the processor would guess wrong about once in every line.
+  var rest = masks.clear_first_set_bit(mask)
+  room.store_le64(0, u64(first + masks.first_set_bit(mask)))
+  room.store_le64(offset_size, u64(first + masks.first_set_bit(rest)))
 
-    var candidates = matches_in_block(text, block, '\n')
-    if lone_cr { candidates |= matches_in_block(text, block, '\r') }
+  count = mask.count_ones()
+  for i in 2..count {
+    hint.cold_path()
+    rest = masks.clear_first_set_bit(rest)
+    room.store_le64(i * offset_size, u64(first + masks.first_set_bit(rest)))
+  }
 
-    spec var reached = block
-    while candidates != 0 {
-      invariant block <= reached <= block + block_size
-      invariant starts == plain.line_starts.after(reached).starts
-      invariant every k in 0..64 {
-        has_bit(candidates, k) == (block + k >= reached and may_end_line(text[block + k], lone_cr))
-      }
+  count
+}
 
-      at = block + masks.first_set_bit(candidates)
+// Appends to `offsets` where lines start in `window`, which is the part of a log that begins at
+// `window_start`. Whether one starts at the window's first byte depends on the byte before, so that
+// one is left out, unless it's the log's first.
+pub simd fn add_line_starts(
+  edit offsets: List<u8>,
+  window: [u8],
+  window_start: Size,
+  lone_cr: Bool,
+) {
+  if window_start == 0 and not window.is_empty() { offsets.put_le64(0) }
 
-      // The plain scan finds nothing in the bytes that this one skips.
-      prove every i in reached..at + 1 { plain.line_starts.after(i).starts == starts }
-
-      if plain.ends_line(text[at], text[at + 1], lone_cr) { starts.push(at + 1) }
-      candidates = masks.clear_first_set_bit(candidates)
-      spec reached = at + 1
+  // A byte is judged with the one after it, so a block never takes in the window's last byte.
+  blocks_end = window.size - block_size
+  var block: Size = 0
+  while block < blocks_end {
+    var used: Size = offsets.size
+    offsets.grow_by(room_step, 0)
+    last_room = offsets.size - block_size * offset_size
+    while block < blocks_end and used <= last_room {
+      window.prefetch(block + prefetch_distance)
+      endings = endings_in_block(window, block, lone_cr)
+      edit room = offsets[used..used + block_size * offset_size]
+      used += offset_size * store_offsets(edit room, window_start + block + 1, endings)
+      block += block_size
     }
 
-    // Nor does it find anything after the block's last candidate.
-    prove every i in reached..block + block_size + 1 { plain.line_starts.after(i).starts == starts }
-
-    block += block_size
+    offsets.truncate(used)
   }
 
-  for at in block..text.size - 1 {
-    invariant starts == plain.line_starts.after(at).starts
-
-    if plain.ends_line(text[at], text[at + 1], lone_cr) { starts.push(at + 1) }
+  for at in block..window.size - 1 {
+    if plain.ends_line(window[at], window[at + 1], lone_cr) {
+      offsets.put_le64(u64(window_start + at + 1))
+    }
   }
-
-  starts
 }
+
+// The scan of a whole text, in the form that can be compared with the bytewise one.
+pub fn line_starts(text: [u8], lone_cr: Bool) -> List<Int> {
+  tested claim same as plain.line_starts
+
+  var offsets = List<u8>()
+  add_line_starts(edit offsets, text, 0, lone_cr)
+  decode_offsets(offsets)
+}
+
+pub fn decode_offsets(offsets: [u8]) -> List<Int> { offsets.load_le64s(offset => Int(offset)) }

@@ -17,3 +17,37 @@ test "bytes that look like endings don't fool it" (picks: List<u8>, lone_cr: Boo
   text = picks.map(pick => tricky_bytes[pick % 8]).repeat(17)
   expect line_starts(text, lone_cr) == plain.line_starts(text, lone_cr)
 }
+
+test "a block may have any number of endings, even as the room for offsets runs out" {
+  lone_cr = each(false, true)
+  for count in 0..=block_size {
+    text = ("\n".repeat(count) + "x".repeat(block_size - count)).repeat(20)
+    expect line_starts(text, lone_cr) == plain.line_starts(text, lone_cr)
+  }
+}
+
+test "every byte value is told from an ending" {
+  lone_cr = each(false, true)
+  text = List.filled_by(4 * 256, i => if i % 4 == 0 {
+    '\n'
+  } else if i % 4 == 2 {
+    '\r'
+  } else {
+    u8(i / 4)
+  })
+
+  expect line_starts(text, lone_cr) == plain.line_starts(text, lone_cr)
+}
+
+test "two windows that share a byte give the whole text's offsets" (
+  picks: List<u8>,
+  cut: u16,
+  lone_cr: Bool,
+) {
+  text = concat(["x", picks.map(pick => tricky_bytes[pick % 8]).repeat(17), "x"])
+  shared_byte = 1 + cut % (text.size - 1)
+  var offsets = List<u8>()
+  add_line_starts(edit offsets, text[..shared_byte + 1], 0, lone_cr)
+  add_line_starts(edit offsets, text[shared_byte..], shared_byte, lone_cr)
+  expect decode_offsets(offsets) == plain.line_starts(text, lone_cr)
+}

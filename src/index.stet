@@ -85,9 +85,9 @@ pub fn build(log: io.File, path: Path, chunk_size: chunks.ChunkSize, lone_cr: Bo
   var line_count = 0
   io.save_with(path, add => {
     add(header.encode())
-    _ = chunks.scan(log, header.log.size, chunk_size, lone_cr, starts => {
-      add(encode_fields(starts))
-      line_count += starts.size
+    chunks.scan(log, header.log.size, chunk_size, lone_cr, offsets => {
+      add(offsets)
+      line_count += offsets.size / field_size
     })
 
     if header.log.change_in(log) is :rewritten { fail log.error(:changed) }
