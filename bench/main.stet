@@ -7,7 +7,7 @@ import /src/fast
 import /src/plain
 
 // Both scans get the file in pieces of this size, as they would from the tool.
-const chunk_size = 256 << 10
+const chunk_size = 128 << 10
 
 // Times the two scans on a log.
 data Options {

@@ -3,11 +3,20 @@ import ./plain
 
 with Fs, Disk, FileInfo, FileControl = FakeDisk.new()
 
+port type FoundOffsets { bytes: List<u8> = [] }
+
+locked port Found = FoundOffsets
+
+pub fn FoundOffsets.add(edit self, offsets: [u8]) { @bytes.extend(offsets) }
+
+pub fn FoundOffsets.all(self) -> List<Int> { fast.decode_offsets(@bytes) }
+
 fn scanned(text: [u8], size: Size, chunk_size: ChunkSize, lone_cr: Bool) -> List<Int> {
   Fs.files["log"] = copy text
-  var found = List<u8>()
-  scan(io.open("log"), size, chunk_size, lone_cr, offsets => found.extend(offsets))
-  fast.decode_offsets(found)
+  with Found = FoundOffsets {} {
+    scan(io.open("log"), size, chunk_size, lone_cr, offsets => Found.add(offsets))
+    Found.all()
+  }
 }
 
 test "a CR LF is one ending wherever the chunks are cut" {
@@ -31,8 +40,8 @@ test "any chunk size gives the bytewise offsets" (pieces: List<Piece>, small: u8
   }
 }
 
-test "nothing is lost between batches" {
-  text = "\r\n\n".repeat(max_batch_chunks * 3)
+test "nothing is lost between spans" {
+  text = "\r\n\n".repeat(max_span_chunks * 3)
   expect scanned(text, text.size, each(1, 2, 3), true) == plain.line_starts(text, true)
 }
 

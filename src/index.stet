@@ -1,5 +1,6 @@
 // The index file. README.md gives its layout, for viewers that read it themselves.
 
+import file_changes
 import io
 import system { FileTime }
 import ./chunks
@@ -75,23 +76,35 @@ fn check_replaceable(log: io.File, path: Path) {
   if not starts_with_magic(io.open(path)) { fail Problem.would_overwrite }
 }
 
+// Lends the new index's writer to whichever core has the next offsets.
+port type SharedWriter { writer: file_changes.Writer }
+
+locked port Draft = SharedWriter
+
+pub fn SharedWriter.add(edit self, bytes: [u8]) fails io.Error { @writer.add(bytes) }
+
+pub fn SharedWriter.release(edit self) -> file_changes.Writer { @writer.take() }
+
 // Saves an index of `log` at `path`, and returns the number of lines. What's added to the log
 // meanwhile is left out. If it fails or is killed, `path` never has part of an index.
 pub fn build(log: io.File, path: Path, chunk_size: chunks.ChunkSize, lone_cr: Bool) -> Int {
-  claim before io.save_with(saved, _, _) { check_replaceable(path: saved) returned _ }
+  claim before file_changes.save_by_writer(saved, _, _) {
+    check_replaceable(path: saved) returned _
+  }
 
   check_replaceable(log, path)
   header = Header { lone_cr, log: Snapshot.of(log) }
   var line_count = 0
-  io.save_with(path, add => {
-    add(header.encode())
-    chunks.scan(log, header.log.size, chunk_size, lone_cr, offsets => {
-      add(offsets)
-      line_count += offsets.size / field_size
-    })
+  file_changes.save_by_writer(path, (edit writer) => {
+    writer.add(header.encode())
+    with Draft = SharedWriter { writer: writer.take() } {
+      chunks.scan(log, header.log.size, chunk_size, lone_cr, offsets => Draft.add(offsets))
+      writer = Draft.release()
+    }
 
     if header.log.change_in(log) is :rewritten { fail log.error(:changed) }
-    add(encode_trailer(line_count))
+    line_count = (writer.position() - header_size) / field_size
+    writer.add(encode_trailer(line_count))
   })
 
   line_count

@@ -15,7 +15,7 @@ data Options {
   index: cli.File,
   lines: LineRange?,       // print line N, lines FIRST:LAST, or FIRST: to the end
   lone_cr: Bool,           // count a CR with no LF after it as a line ending
-  chunk_size: ByteCount?,  // bytes to read at a time, such as 4096 or 1M (default: 256K)
+  chunk_size: ByteCount?,  // bytes to read at a time, such as 4096 or 1M (default: 128K)
 }
 
 Options is cli.Cli {

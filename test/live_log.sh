@@ -5,7 +5,7 @@ set -eu
 # Runs a command after the scan has begun, and leaves the indexer's exit code in $code. The scan
 # takes seconds with chunks of one byte, and the unfinished index shows that it's under way.
 while_indexing() {
-  seq 500000 > log
+  seq 2000000 > log
   rm -rf saved
   mkdir saved
   "$PROGRAM" log saved/idx --chunk-size 1 > out 2> err &
@@ -20,10 +20,10 @@ while_indexing() {
 
 while_indexing 'echo more >> log'
 test "$code" = 0
-test "$(cat out)" = '500,000 lines'
+test "$(cat out)" = '2,000,000 lines'
 test "$("$PROGRAM" log saved/idx --lines 99999)" = 99999
 
-for rewrite in ': > log' 'seq 2 600000 > log'; do
+for rewrite in ': > log' 'seq 2 2400000 > log'; do
   while_indexing "$rewrite"
   test "$code" = 1
   grep -q changed err
