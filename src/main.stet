@@ -6,6 +6,7 @@ import settings
 import system
 import ./chunks
 import ./index
+import ./printing
 import ./range { LineRange }
 import ./snapshot
 
@@ -54,13 +55,7 @@ fn print_lines(log: io.File, index_path: Path, range: LineRange, lone_cr: Bool) 
   last =
     range.last_within(saved.line_count) else fail Refusal.past_end(range.first, saved.line_count)
   (start, end) = saved.locate(log, range.first, last)
-  var reached = start
-  io.with_stdout(add => log.read_with(start, end - start, bytes => {
-    add(bytes)
-    reached += bytes.size
-  }))
-
-  if reached < end { fail log.error(:changed) }
+  printing.print_bytes(log, start, end)
 }
 
 fn run(options: Options) {
@@ -74,12 +69,16 @@ fn run(options: Options) {
   }
 }
 
+// What a shell reports for a program that's ended by SIGPIPE.
+const closed_pipe_code: u8 = 141
+
 fn report_failure(message: Str) -> u8 { io.report(1, "lineindex: {system.unquoted_line(message)}") }
 
 fn main() -> u8 {
   options = cli.read<Options>("lineindex") catch e { return cli.report(e) }
   run(options) catch failure {
     return report_failure(match failure {
+      printing.ReaderGone(_) => return closed_pipe_code
       io.Error(e) => e.unquoted()
       snapshot.NotAFile(_) => "{options.log.text()}: it isn't a regular file"
       index.Problem(problem) => "{options.index.text()}: {problem.message}"
