@@ -75,6 +75,14 @@ test "whatever fails, the index is the old one or the new one" with scenarios {
   })
 }
 
+test "that holds when several cores scan the log, too" with scenarios {
+  // With chunks of one byte, this is two spans.
+  with_log("a\rb\nc\n".repeat(11), () => {
+    expect run_command("log idx").exit_code == 0
+    check_all_or_nothing("log idx --lone-cr --chunk-size 1")
+  })
+}
+
 test "two runs at once act as if one ran after the other" with scenarios {
   with_log("a\rb\nc\n", () => check_concurrent("log idx", "log idx --lone-cr"))
 }

@@ -18,6 +18,14 @@ for size in 4099 1M 1G; do
   cmp idx other
 done
 
+# A write that fails partway, while the cores are scanning, leaves the old index and nothing else.
+mkdir limited
+cp idx limited/idx
+(ulimit -f 8192; "$PROGRAM" log limited/idx --lone-cr 2> err || echo $? > code)
+test "$(cat code)" = 1
+test "$(ls -A limited)" = idx
+cmp idx limited/idx
+
 sed -n '2000000,2100000p' log > expected
 "$PROGRAM" log idx --lines 2000000:2100000 | cmp - expected
 "$PROGRAM" log idx --lines 1: | cmp - log
