@@ -1,6 +1,5 @@
 // Where lines start, found eight bytes at a time. The answers are those of plain.stet.
 
-import hint
 import masks
 import ./plain
 
@@ -67,7 +66,6 @@ inline fn store_offsets(edit room: [u8], first: Int, mask: u64) -> Size {
 
   count = mask.count_ones()
   for i in 2..count {
-    hint.cold_path()
     rest = masks.clear_first_set_bit(rest)
     room.store_le64(i * offset_size, u64(first + masks.first_set_bit(rest)))
   }
