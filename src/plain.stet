@@ -53,3 +53,9 @@ pub fn line_starts(text: [u8], lone_cr: Bool) -> List<Int> {
 
   starts
 }
+
+pub proof fn starts_join(text: [u8], from: Int, cut: Int, to: Int, lone_cr: Bool) {
+  require from <= cut <= to
+  claim starts_between(text, from, cut, lone_cr) + starts_between(text, cut, to, lone_cr)
+    == starts_between(text, from, to, lone_cr)
+}
