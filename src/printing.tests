@@ -40,3 +40,19 @@ test "a log that shrinks while it's printed is a failure" {
 
   expect Stdout.out == "123456789".bytes
 }
+
+test "a short range is printed whole, however it's cut into pieces" {
+  Fs.files["log"] = copy "0123456789".bytes
+  print_on_one_core(io.open("log"), 2, 9, each(1..9))
+  expect Stdout.out == "2345678".bytes
+}
+
+test "a log that shrinks while a short range is printed is a failure too" {
+  Fs.files["log"] = copy "0123456789".bytes
+  expect print_on_one_core(io.open("log"), 1, each(11, 30), each(3, 100)) fails io.Error {
+    reason: :changed,
+    ..,
+  }
+
+  expect Stdout.out == "123456789".bytes
+}

@@ -38,9 +38,12 @@ cmp expected out
 { "$PROGRAM" log idx --lines 1: 2> err || echo $? > code; } | head -n 1 > /dev/null
 test "$(cat code err)" = 141
 if [ -w /dev/full ]; then
-  "$PROGRAM" log idx --lines 1: > /dev/full 2> err || echo $? > code
-  test "$(cat code)" = 1
-  test "$(cat err)" = 'lineindex: standard output: the disk is full'
+  for range in 1: 1:3; do
+    code=0
+    "$PROGRAM" log idx --lines "$range" > /dev/full 2> err || code=$?
+    test "$code" = 1
+    test "$(cat err)" = 'lineindex: standard output: the disk is full'
+  done
 fi
 
 # Every line ends with a CR or a CR LF.
