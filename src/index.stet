@@ -1,21 +1,11 @@
-// The index file. README.md gives its layout, for viewers that read it themselves.
+// Saves an index file, and looks lines up in one.
 
 import file_changes
 import io
-import system { FileTime }
 import ./chunks
+import ./layout { Header, field_size, header_size, magic, trailer_size }
 import ./plain
 import ./snapshot { Snapshot }
-
-const magic = "LINEIDX1"
-
-// The count alone wouldn't show that a file was cut short, since an offset can look like one.
-const end_mark = "LINE_END"
-
-// Every field is a little-endian number of this many bytes.
-const field_size = 8
-const header_size = 7 * field_size
-const trailer_size = 2 * field_size
 
 pub table Problem | message: Str {
   is_the_log      | "the index can't be the log itself"
@@ -24,45 +14,6 @@ pub table Problem | message: Str {
   damaged         | "it's damaged, so index the log again"
   stale           | "it doesn't match the log, so index the log again"
 }
-
-data Header { lone_cr: Bool, log: Snapshot }
-
-fn Header.encode(self) -> List<u8> {
-  fields = [
-    Int(@lone_cr),
-    @log.size,
-    @log.modified.seconds,
-    @log.modified.subsecond_nanos,
-    @log.inode,
-    Int(@log.tail_checksum),
-  ]
-  concat([magic, encode_fields(fields)])
-}
-
-fn decode_header(bytes: [u8]) -> Header? {
-  require bytes.size == header_size
-
-  fields = bytes[magic.size..].load_le64s(field => Int.wrap(field))
-  [lone_cr, size, seconds, nanos, inode, checksum] = fields else panic("a header has six numbers")
-  if lone_cr is not (0 | 1) or nanos is not 0..=999_999_999 { return none }
-
-  log = Snapshot {
-    size: try Size.of(size),
-    modified: FileTime.from_seconds(seconds, nanos),
-    inode,
-    tail_checksum: try u32.of(checksum),
-  }
-
-  Header { lone_cr: lone_cr == 1, log }
-}
-
-fn encode_fields(numbers: [Int]) -> List<u8> {
-  var bytes = List.filled(numbers.size * field_size, u8(0))
-  for i, number in numbers { bytes.store_le64(i * field_size, u64.wrap(number)) }
-  bytes
-}
-
-fn encode_trailer(line_count: Int) -> List<u8> { concat([encode_fields([line_count]), end_mark]) }
 
 fn starts_with_magic(file: io.File) -> Bool {
   if file.stat().kind is not :file { return false }  // Reading a pipe could wait forever.
@@ -104,7 +55,7 @@ pub fn build(log: io.File, path: Path, chunk_size: chunks.ChunkSize, lone_cr: Bo
 
     if header.log.change_in(log) is :rewritten { fail log.error(:changed) }
     line_count = (writer.position() - header_size) / field_size
-    writer.add(encode_trailer(line_count))
+    writer.add(layout.encode_trailer(line_count))
   })
 
   line_count
@@ -126,9 +77,9 @@ pub fn open(path: Path, log: io.File) -> Index {
   if offsets_size < 0 or offsets_size % field_size != 0 { fail Problem.damaged }
   line_count = offsets_size / field_size
   trailer = read_part(file, header_size + offsets_size, trailer_size)
-  if trailer != encode_trailer(line_count) { fail Problem.damaged }
+  if trailer != layout.encode_trailer(line_count) { fail Problem.damaged }
 
-  header = decode_header(read_part(file, 0, header_size)) else fail Problem.damaged
+  header = layout.decode_header(read_part(file, 0, header_size)) else fail Problem.damaged
   change = header.log.change_in(log)
   if change is :rewritten { fail Problem.stale }
   Index { file, header, line_count, log_has_grown: change is :appended }
