@@ -3,9 +3,14 @@
 import file_changes
 import io
 import ./chunks
-import ./layout { Header, field_size, header_size, magic, trailer_size }
-import ./plain
+import ./layout {
+  Header, end_of_lines, field_size, header_size, is_index_of, is_nearly_index_of, magic,
+  trailer_size,
+}
+import ./plain { is_line_start, starts_between }
 import ./snapshot { Snapshot }
+
+part proofs/index
 
 pub table Problem | message: Str {
   is_the_log      | "the index can't be the log itself"
@@ -63,13 +68,40 @@ pub fn build(log: io.File, path: Path, chunk_size: chunks.ChunkSize, lone_cr: Bo
 
 // An index that's open for reading. Only the offsets that are asked for are ever read.
 pub type Index {
-  file: io.File,
+  pub readonly file: io.File,
   header: Header,
   pub readonly line_count: Size,
   pub readonly log_has_grown: Bool,
 }
 
+// Whether this has the size, the count and the choice of endings that are in the file.
+pub spec fn Index.agrees_with(self, saved: [u8]) -> Bool {
+  @header.log.size == layout.indexed_size(saved)
+    and @header.lone_cr == layout.counts_lone_cr(saved)
+    and @line_count == layout.line_count_of(saved)
+}
+
 pub fn open(path: Path, log: io.File) -> Index {
+  claim never uses files except [files.read]
+  claim if succeeds { result.file.name == path.display() }
+
+  // Only a whole index is opened, and a whole one is never called damaged.
+  claim every saved: List<u8> {
+    if succeeds and io.holds(path.display(), saved) {
+      layout.is_whole(saved, result.header) and result.agrees_with(saved)
+    }
+  }
+
+  claim every saved: List<u8> {
+    every header: Header {
+      if io.holds(path.display(), saved)
+          and layout.is_whole(saved, header)
+          and header.has_real_time() {
+        never fails :damaged
+      }
+    }
+  }
+
   file = io.open(path)
   if not starts_with_magic(file) { fail Problem.not_an_index }
 
@@ -92,12 +124,45 @@ fn read_part(file: io.File, at: Int, size: Int) -> List<u8> {
 
 pub fn Index.counts_lone_cr(self) -> Bool { @header.lone_cr }
 
+// Whether the index file holds `saved` and the log holds `text`, as far as any read has shown.
+spec fn Index.reads(self, saved: [u8], log: io.File, text: [u8]) -> Bool {
+  @agrees_with(saved) and io.holds(@file.name, saved) and io.holds(log.name, text)
+}
+
 // Returns where the lines from `first` to `last` start and end in the log. Lines count from 1.
 pub fn Index.locate(self, log: io.File, first: Int, last: Int) -> (Size, Size) {
   require 1 <= first <= last <= @line_count
+  claim never uses files except [files.read]
+
+  // The answer is right even if offsets are damaged, unless two in a row are.
+  claim every saved: List<u8> {
+    every text: List<u8> {
+      if @reads(saved, log, text) and is_nearly_index_of(saved, text) and succeeds {
+        result.0 == end_of_lines(saved, text, first - 1)
+          and result.1 == end_of_lines(saved, text, last)
+      }
+    }
+  }
+
+  // An index with none damaged is never refused.
+  claim every saved: List<u8> {
+    every text: List<u8> {
+      if @reads(saved, log, text) and is_index_of(saved, text) { succeeds or fails io.Error }
+    }
+  }
 
   start = @checked_offset_after(log, first - 1)
   end = @checked_offset_after(log, last)
+  prove every saved: List<u8> {
+    every text: List<u8> {
+      if is_nearly_index_of(saved, text) and @agrees_with(saved) {
+        end_of_lines(saved, text, first - 1) < end_of_lines(saved, text, last)
+      }
+    }
+  } by {
+    ends_increase(saved, text, first - 1, last)
+  }
+
   if start >= end { fail Problem.damaged }
   (start, end)
 }
@@ -106,10 +171,58 @@ pub fn Index.locate(self, log: io.File, first: Int, last: Int) -> (Size, Size) {
 // one both follows a line ending in the log and lies between its two neighbors.
 fn Index.checked_offset_after(self, log: io.File, lines: Size) -> Size {
   require lines <= @line_count
+  claim every saved: List<u8> {
+    every text: List<u8> {
+      if @reads(saved, log, text) and is_nearly_index_of(saved, text) and succeeds {
+        result == end_of_lines(saved, text, lines)
+      }
+    }
+  }
+
+  claim every saved: List<u8> {
+    every text: List<u8> {
+      if @reads(saved, log, text) and is_index_of(saved, text) { succeeds or fails io.Error }
+    }
+  }
+
+  prove every saved: List<u8> {
+    every text: List<u8> {
+      if is_nearly_index_of(saved, text) { end_of_lines(saved, text, 0) == 0 }
+    }
+  } by {
+    first_line_starts_at_zero(saved, text)
+  }
 
   if lines == 0 { return 0 }
+  prove every saved: List<u8> {
+    every text: List<u8> {
+      if is_nearly_index_of(saved, text) and @agrees_with(saved) and lines < @line_count {
+        0
+          <= end_of_lines(saved, text, lines - 1)
+          < end_of_lines(saved, text, lines)
+          < end_of_lines(saved, text, lines + 1)
+          <= @header.log.size
+      }
+    }
+  } by {
+    ends_increase(saved, text, lines - 1, lines)
+    ends_increase(saved, text, lines, lines + 1)
+  }
+
   offset = @offset_after(lines)
   if lines == @line_count { return offset }
+
+  prove every saved: List<u8> {
+    every text: List<u8> {
+      if is_nearly_index_of(saved, text) and @agrees_with(saved) {
+        (offset == end_of_lines(saved, text, lines))
+          == (end_of_lines(saved, text, lines - 1) < offset < end_of_lines(saved, text, lines + 1)
+            and is_line_start(text, offset, @header.lone_cr))
+      }
+    }
+  } by {
+    only_start_between(saved, text, lines, offset)
+  }
 
   if not (@offset_after(lines - 1) < offset < @offset_after(lines + 1)) { fail Problem.damaged }
   around = read_part(log, offset - 1, 2)
@@ -120,6 +233,15 @@ fn Index.checked_offset_after(self, log: io.File, lines: Size) -> Size {
 // Returns the offset in the log that comes after this many whole lines.
 fn Index.offset_after(self, lines: Size) -> Size {
   require lines <= @line_count
+  claim if succeeds { result <= @header.log.size }
+  claim if lines == @line_count { succeeds and result == @header.log.size }
+  claim every saved: List<u8> {
+    if io.holds(@file.name, saved) and lines < @line_count {
+      offset = layout.field_at(saved, 56 + 8 * lines)
+      fails io.Error
+        or if offset < @header.log.size { succeeds and result == offset } else { fails }
+    }
+  }
 
   if lines == @line_count { return @header.log.size }
   offset = read_part(@file, header_size + lines * field_size, field_size).load_le64(0)

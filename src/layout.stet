@@ -1,7 +1,8 @@
 // The index's bytes. README.md gives their layout, for viewers that read it themselves.
 
 import system { FileTime }
-import ./fields { numbers_in }
+import ./fields { encodes }
+import ./plain { starts_between }
 import ./snapshot { Snapshot }
 
 pub const magic = "LINEIDX1"
@@ -32,11 +33,51 @@ pub spec fn is_trailer(bytes: [u8], line_count: Int) -> Bool {
   bytes.size == 16 and bytes.load_le64(0) == line_count and bytes[8..] == "LINE_END"
 }
 
-pub spec fn is_index(bytes: [u8], header: Header, offsets: [Int]) -> Bool {
-  bytes.size == 56 + 8 * offsets.size + 16
-    and is_header(bytes[..56], header)
-    and numbers_in(bytes[56..bytes.size - 16]) == offsets
-    and is_trailer(bytes[bytes.size - 16..], offsets.size)
+pub spec fn is_whole(saved: [u8], header: Header) -> Bool {
+  saved.size >= 56 + 16
+    and saved.size % 8 == 0
+    and is_header(saved[..56], header)
+    and is_trailer(saved[saved.size - 16..], line_count_of(saved))
+}
+
+pub spec fn line_count_of(saved: [u8]) -> Int { (saved.size - 56 - 16) / 8 }
+
+// The field at `at`, or -1 if the file has none there.
+pub spec fn field_at(saved: [u8], at: Int) -> Int {
+  if 0 <= at <= saved.size - 8 { saved.load_le64(at) } else { -1 }
+}
+
+pub spec fn indexed_size(saved: [u8]) -> Int { field_at(saved, 16) }
+
+pub spec fn counts_lone_cr(saved: [u8]) -> Bool { field_at(saved, 8) == 1 }
+
+// The offsets that an index with this header ought to have, if the log is `text`.
+pub spec fn true_offsets(saved: [u8], text: [u8]) -> List<Int> {
+  starts_between(text, 0, indexed_size(saved), counts_lone_cr(saved))
+}
+
+// Where the log's first `lines` lines end.
+pub spec fn end_of_lines(saved: [u8], text: [u8], lines: Int) -> Int {
+  true_offsets(saved, text).get(lines) else indexed_size(saved)
+}
+
+pub spec fn has_true_offset(saved: [u8], text: [u8], i: Int) -> Bool {
+  field_at(saved, 56 + 8 * i) == end_of_lines(saved, text, i)
+}
+
+// Whether `saved` is an index of `text`, or of a start of it, in which some offsets may be wrong,
+// but no two in a row.
+pub spec fn is_nearly_index_of(saved: [u8], text: [u8]) -> Bool {
+  0 <= indexed_size(saved) <= text.size
+    and line_count_of(saved) == true_offsets(saved, text).size
+    and every i in 1..line_count_of(saved) {
+      has_true_offset(saved, text, i - 1) or has_true_offset(saved, text, i)
+    }
+}
+
+pub spec fn is_index_of(saved: [u8], text: [u8]) -> Bool {
+  is_nearly_index_of(saved, text)
+    and every i in 0..line_count_of(saved) { has_true_offset(saved, text, i) }
 }
 
 pub spec fn Header.has_real_time(self) -> Bool {
@@ -88,11 +129,17 @@ pub proof fn header_reads_back(header: Header) {
   claim decode_header(header.encode()) == header
 }
 
-pub proof fn parts_make_an_index(header: Header, offsets: [u8]) {
-  require offsets.size % 8 == 0, offsets.size <= 1 << 56
-  claim is_index(
-    header.encode() + offsets + encode_trailer(offsets.size / 8),
-    header,
-    numbers_in(offsets),
-  )
+// The parts that `index.build` writes make an index of the log, as the claims about reading one
+// mean that.
+pub proof fn parts_make_an_index(header: Header, offsets: [u8], text: [u8]) {
+  spec saved = header.encode() + offsets + encode_trailer(offsets.size / 8)
+
+  require header.log.size <= text.size, offsets.size <= 1 << 56
+  require encodes(offsets, starts_between(text, 0, header.log.size, header.lone_cr))
+
+  claim is_whole(saved, header) and is_index_of(saved, text)
+
+  prove is_whole(saved, header)
+  prove indexed_size(saved) == header.log.size and counts_lone_cr(saved) == header.lone_cr
+  prove every i in 0..offsets.size / 8 { field_at(saved, 56 + 8 * i) == offsets.load_le64(8 * i) }
 }
