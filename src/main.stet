@@ -6,6 +6,7 @@ import settings
 import system
 import ./chunks
 import ./index
+import ./layout { end_of_lines }
 import ./printing
 import ./range { LineRange }
 import ./snapshot
@@ -46,6 +47,36 @@ fn Refusal.message(self) -> Text {
 }
 
 fn print_lines(log: io.File, index_path: Path, range: LineRange, lone_cr: Bool) {
+  claim never uses files except [files.read]
+  claim never uses Stdout except [printing.print_bytes]
+  claim printing.print_bytes.calls.size <= 1
+  claim if succeeds { printing.print_bytes returned _ }
+
+  // If the two files hold a log and its index, it prints from the start of the range's first line
+  // to the end of its last, or of the log's last.
+  claim before printing.print_bytes(file, start, end) {
+    file.name == log.name and every bytes: List<u8> {
+      every text: List<u8> {
+        if io.holds(index_path.display(), bytes)
+            and io.holds(log.name, text)
+            and layout.is_nearly_index_of(bytes, text) {
+          line_count = layout.line_count_of(bytes)
+          range.first <= line_count
+            and start == end_of_lines(bytes, text, range.first - 1)
+            and end == end_of_lines(bytes, text, range.last else line_count)
+            and (layout.counts_lone_cr(bytes) or not lone_cr)
+        }
+      }
+    }
+  }
+
+  // A range is refused only if it starts past the last line.
+  claim every bytes: List<u8> {
+    if io.holds(index_path.display(), bytes) and range.first <= layout.line_count_of(bytes) {
+      never fails :past_end(_, _)
+    }
+  }
+
   saved = index.open(index_path, log)
   if lone_cr and not saved.counts_lone_cr() { fail Refusal.built_without_lone_cr }
   if saved.log_has_grown and range.reaches(saved.line_count) {

@@ -28,8 +28,19 @@ fn parse_line_number(text: Str) -> LineNumber? { LineNumber.of(try text.parse_di
 // Whether the range goes at least as far as this line.
 pub fn LineRange.reaches(self, line: Int) -> Bool { @last is not some(last) or last >= line }
 
+spec fn LineRange.asks_for(self, line: Int) -> Bool {
+  @first <= line and (@last is not some(last) or line <= last)
+}
+
 // Returns the last line of the range that a file has, or none if it has none of them.
 pub fn LineRange.last_within(self, line_count: Size) -> LineNumber? {
+  // The lines from `first` to the result are just those that were asked for and exist.
+  claim every line: Int {
+    (result is some(last) and @first <= line <= last) == (@asks_for(line) and line <= line_count)
+  }
+
+  claim (result is none) == (@first > line_count)
+
   if @first > line_count { return none }
   min(@last else line_count, line_count)
 }
@@ -42,4 +53,9 @@ test "anything else is refused" {
   for text in ["", ":", ":5", "0", "0:3", "5:4", "-1", "1:2:3", "1-2", "99999999999999999999"] {
     expect LineRange.read(text) is none
   }
+}
+
+test "any range reads as it was written" (range: LineRange) {
+  expect LineRange.read(range.text()) == range
+  expect LineRange.read("{range.first}") == LineRange { first: range.first, last: range.first }
 }
