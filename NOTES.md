@@ -24,6 +24,8 @@
 - What's added to a log during or after indexing is left out, even the rest of an unfinished last
   line. A range that reaches the index's last line then gets a warning on standard error.
 - If the log stops matching while it's being indexed, that's an error, and no index is saved.
+- If it stops matching while a range is being printed, that's an error too, but it may only come
+  after the wrong bytes have been printed.
 - An existing INDEX is replaced only if it's a line index and isn't the log. Even an empty file is
   left alone, since it may be a log.
 - A run that's killed may leave a hidden file beside INDEX, which the next run removes.

@@ -58,7 +58,7 @@ pub fn build(log: io.File, path: Path, chunk_size: chunks.ChunkSize, lone_cr: Bo
       writer = Draft.release()
     }
 
-    if header.log.change_in(log) is :rewritten { fail log.error(:changed) }
+    header.log.check_not_rewritten(log)
     line_count = (writer.position() - header_size) / field_size
     writer.add(layout.encode_trailer(line_count))
   })
@@ -69,7 +69,7 @@ pub fn build(log: io.File, path: Path, chunk_size: chunks.ChunkSize, lone_cr: Bo
 // An index that's open for reading. Only the offsets that are asked for are ever read.
 pub type Index {
   pub readonly file: io.File,
-  header: Header,
+  pub readonly header: Header,
   pub readonly line_count: Size,
   pub readonly log_has_grown: Bool,
 }

@@ -70,6 +70,11 @@ fn print_lines(log: io.File, index_path: Path, range: LineRange, lone_cr: Bool) 
     }
   }
 
+  // A reader such as a pager can hold the printing up for as long as it likes.
+  claim after printing.print_bytes returned _ {
+    fails or snapshot.Snapshot.check_not_rewritten returned _
+  }
+
   // A range is refused only if it starts past the last line.
   claim every bytes: List<u8> {
     if io.holds(index_path.display(), bytes) and range.first <= layout.line_count_of(bytes) {
@@ -87,6 +92,7 @@ fn print_lines(log: io.File, index_path: Path, range: LineRange, lone_cr: Bool) 
     range.last_within(saved.line_count) else fail Refusal.past_end(range.first, saved.line_count)
   (start, end) = saved.locate(log, range.first, last)
   printing.print_bytes(log, start, end)
+  saved.header.log.check_not_rewritten(log)
 }
 
 fn run(options: Options) {

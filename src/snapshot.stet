@@ -47,3 +47,12 @@ pub fn Snapshot.change_in(self, log: io.File) -> Change {
   if now.size == @size and now.modified == @modified { return :unchanged }
   if now.size > @size and now.inode == @inode { :appended } else { :rewritten }
 }
+
+// Call this after reading the log, since what was read may have been a mix of two versions.
+pub fn Snapshot.check_not_rewritten(self, log: io.File) {
+  claim if succeeds {
+    Snapshot.change_in(self) returned :unchanged or Snapshot.change_in(self) returned :appended
+  }
+
+  if @change_in(log) is :rewritten { fail log.error(:changed) }
+}

@@ -1,5 +1,5 @@
 #!/bin/sh
-# Changes a log while the built program, $PROGRAM, is in the middle of indexing it.
+# Changes a log while the built program, $PROGRAM, is in the middle of indexing or printing it.
 set -eu
 
 # Runs a command after the scan has begun, and leaves the indexer's exit code in $code. The scan
@@ -28,4 +28,31 @@ for rewrite in ': > log' 'seq 2 2400000 > log'; do
   test "$code" = 1
   grep -q changed err
   test -z "$(ls -A saved)"
+done
+
+# Runs a command while a range is partly printed to a reader that has paused, as a pager does, and
+# leaves the exit code in $code.
+while_printing() {
+  seq 2000000 > log
+  "$PROGRAM" log idx > out
+  rm -f pipe
+  mkfifo pipe
+  "$PROGRAM" log idx --lines "$1" > pipe 2> err &
+  printer=$!
+  { dd bs=1 count=1 2> /dev/null; sh -c "$2"; cat; } < pipe > out
+  code=0
+  wait "$printer" || code=$?
+}
+
+# The first range is printed by one core, and the second by several.
+for last in 900000 1900000; do
+  while_printing "1:$last" 'echo more >> log'
+  test "$code" = 0
+  seq "$last" | cmp - out
+
+  for rewrite in ': > log' 'seq 2 2400000 > log'; do
+    while_printing "1:$last" "$rewrite"
+    test "$code" = 1
+    grep -q changed err
+  done
 done
