@@ -1,6 +1,6 @@
 // Saves an index file, and looks lines up in one.
 
-import file_changes
+import file_changes { Writer }
 import io
 import ./chunks
 import ./layout {
@@ -27,42 +27,127 @@ fn starts_with_magic(file: io.File) -> Bool {
 
 // Only an index is ever replaced, so swapping the command's two operands can't destroy a log.
 fn check_replaceable(log: io.File, path: Path) {
+  claim every contents: List<u8> {
+    if succeeds and io.holds(path.display(), contents) {
+      io.stat(path) returned none or contents.starts_with("LINEIDX1")
+    }
+  }
+
+  claim if succeeds {
+    any io.stat(checked) returned found {
+      checked == path
+        and (found is not some(existing) or any io.File.stat(file) returned stat {
+          file.name == log.name and not existing.is_same_file(stat)
+        })
+    }
+  }
+
   existing = io.stat(path) else return
   if existing.is_same_file(log.stat()) { fail Problem.is_the_log }
   if not starts_with_magic(io.open(path)) { fail Problem.would_overwrite }
 }
 
 // Lends the new index's writer to whichever core has the next offsets.
-port type SharedWriter { writer: file_changes.Writer }
+port type SharedWriter { writer: Writer }
 
 locked port Draft = SharedWriter
 
-pub fn SharedWriter.add(edit self, bytes: [u8]) fails io.Error { @writer.add(bytes) }
+pub fn SharedWriter.add(edit self, bytes: [u8]) fails io.Error {
+  claim if succeeds {
+    Writer.add.calls.size == 1 and Writer.add(data: bytes) returned _
+  }
 
-pub fn SharedWriter.release(edit self) -> file_changes.Writer { @writer.take() }
+  @writer.add(bytes)
+}
+
+pub fn SharedWriter.release(edit self) -> Writer { @writer.take() }
 
 // Saves an index of `log` at `path`, and returns the number of lines. What's added to the log
 // meanwhile is left out. If it fails or is killed, `path` never has part of an index.
 pub fn build(log: io.File, path: Path, chunk_size: chunks.ChunkSize, lone_cr: Bool) -> Int {
-  claim before file_changes.save_by_writer(saved, _, _) {
-    check_replaceable(path: saved) returned _
+  claim never uses files except [files.read, file_changes.save_by_writer, Writer.add]
+  claim before file_changes.save_by_writer(saved, is_durable, _) {
+    saved == path and is_durable and any check_replaceable(file, checked) returned _ {
+      file.name == log.name and checked == saved
+    }
+  }
+
+  claim before write_index(_, file, header, _) {
+    file.name == log.name and header.lone_cr == lone_cr and Snapshot.of returned header.log
   }
 
   check_replaceable(log, path)
   header = Header { lone_cr, log: Snapshot.of(log) }
   var line_count = 0
   file_changes.save_by_writer(path, (edit writer) => {
-    writer.add(header.encode())
-    with Draft = SharedWriter { writer: writer.take() } {
-      chunks.scan(log, header.log.size, chunk_size, lone_cr, offsets => Draft.add(offsets))
-      writer = Draft.release()
-    }
+    claim if succeeds { write_index.calls.size == 1 and write_index returned _ }
 
-    header.log.check_not_rewritten(log)
-    line_count = (writer.position() - header_size) / field_size
-    writer.add(layout.encode_trailer(line_count))
+    line_count = write_index(edit writer, log, header, chunk_size)
   })
 
+  line_count
+}
+
+// Returns the number of lines.
+fn write_index(
+  edit writer: Writer,
+  log: io.File,
+  header: Header,
+  chunk_size: chunks.ChunkSize,
+) -> Int {
+  claim never uses files except [files.read, write_header, SharedWriter.add, write_trailer]
+  claim write_header.calls.size <= 1
+    and chunks.scan.calls.size <= 1
+    and write_trailer.calls.size <= 1
+
+  // The header comes first, and describes the scan that follows it.
+  claim before chunks.scan(file, size, _, lone_cr, _) {
+    write_header(header: header) returned _
+      and file.name == log.name
+      and size == header.log.size
+      and lone_cr == header.lone_cr
+  }
+
+  // The index is only finished, and so saved, if the scan was and the log still matched afterward.
+  claim before write_trailer(_) {
+    chunks.scan returned _
+      and after chunks.scan returned _ { Snapshot.check_not_rewritten(header.log) returned _ }
+  }
+
+  claim if succeeds { write_trailer returned result }
+
+  write_header(edit writer, header)
+  with Draft = SharedWriter { writer: writer.take() } {
+    chunks.scan(log, header.log.size, chunk_size, header.lone_cr, offsets => Draft.add(offsets))
+    writer = Draft.release()
+  }
+
+  header.log.check_not_rewritten(log)
+  write_trailer(edit writer)
+}
+
+fn write_header(edit writer: Writer, header: Header) {
+  claim if succeeds {
+    Writer.add.calls.size == 1
+      and last Writer.add(_, bytes) returned _
+      and layout.is_header(bytes, header)
+  }
+
+  writer.add(header.encode())
+}
+
+// Returns the number of lines.
+fn write_trailer(edit writer: Writer) -> Int {
+  claim if succeeds {
+    Writer.add.calls.size == 1
+      and last Writer.add(_, bytes) returned _
+      and layout.is_trailer(bytes, result)
+  }
+
+  claim if succeeds { result == (old writer.position() - 56) / 8 }
+
+  line_count = (writer.position() - header_size) / field_size
+  writer.add(layout.encode_trailer(line_count))
   line_count
 }
 

@@ -11,6 +11,9 @@ import ./printing
 import ./range { LineRange }
 import ./snapshot
 
+// Saving an index is the only way that the program changes any file.
+claim never uses files except [files.read, index.build]
+
 // Saves in INDEX the offsets at which LOG's lines start, or uses them to print some lines.
 data Options {
   log: cli.File,
