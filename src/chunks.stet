@@ -118,6 +118,8 @@ fn scan_span(
   var from = start
   while from < end {
     invariant start <= from <= end and offsets.size % fast.offset_size == 0
+
+    // The chunks so far have given all their offsets, and no other.
     invariant every text: List<u8> {
       if io.holds(log.name, text) {
         numbers_in(offsets) == found_between(text, size, start, from, lone_cr)
@@ -132,7 +134,6 @@ fn scan_span(
         numbers_in(offsets) == found_between(text, size, start, to, lone_cr)
       }
     } by {
-      prove appears_at(text, buffer, from)
       finds_join(text, size, start, from, to, lone_cr)
     }
 

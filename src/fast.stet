@@ -39,20 +39,8 @@ inline fn matches_in_block(text: [u8], at: Size, wanted: Ascii) -> u64 {
   claim every k in 0..64 { has_bit(result, k) == (text[at + k] == wanted) }
 
   var words = [u64(0); 8], flags = [u8(0); block_size]
-  for k in 0..8 {
-    invariant every j in 0..k { words[j] == text.load_le64(at + 8 * j) }
-
-    words[k] = text.load_le64(at + 8 * k)
-  }
-
-  spec loaded = words
-  for k in 0..8 {
-    invariant every j in k..8 { words[j] == loaded[j] }
-    invariant every j in 0..k { words[j] == flag_other_bytes(loaded[j], wanted) }
-
-    words[k] = flag_other_bytes(words[k], wanted)
-  }
-
+  for k in 0..8 { words[k] = text.load_le64(at + 8 * k) }
+  for k in 0..8 { words[k] = flag_other_bytes(words[k], wanted) }
   for k in 0..8 {
     invariant every j in 0..k { flags.load_le64(8 * j) == words[j] }
 
@@ -138,9 +126,6 @@ inline fn store_block(
   edit room = offsets[used..used + block_size * offset_size]
   end = used + offset_size * store_offsets(edit room, window_start + block + 1, endings)
   proof mask_marks_starts(window, window_start, block, 0, endings, lone_cr)
-  prove offsets[..used] == (old offsets)[..used]
-  prove numbers_in(offsets[used..end]) == marked(window_start + block + 1, endings)
-  prove offsets[..end] == offsets[..used] + offsets[used..end]
   proof fields.encodings_join(offsets[..used], offsets[used..end])
   end
 }
@@ -180,15 +165,14 @@ pub simd fn add_line_starts(
   var block: Size = 0
   while block < blocks_end {
     invariant block == 0 or block < window.size
-    invariant encodes(offsets, earlier + starts_after(window, window_start, 0, block, lone_cr))
 
     var used: Size = offsets.size
-    spec before_growing = offsets
     offsets.grow_by(room_step, 0)
-    prove offsets[..used] == before_growing
     last_room = offsets.size - block_size * offset_size
     while block < blocks_end and used <= last_room {
       invariant block < window.size and used <= offsets.size
+
+      // The used part has the line starts of the blocks so far, and the rest is junk.
       invariant encodes(
         offsets[..used],
         earlier + starts_after(window, window_start, 0, block, lone_cr),

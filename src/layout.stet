@@ -139,7 +139,5 @@ pub proof fn parts_make_an_index(header: Header, offsets: [u8], text: [u8]) {
 
   claim is_whole(saved, header) and is_index_of(saved, text)
 
-  prove is_whole(saved, header)
-  prove indexed_size(saved) == header.log.size and counts_lone_cr(saved) == header.lone_cr
   prove every i in 0..offsets.size / 8 { field_at(saved, 56 + 8 * i) == offsets.load_le64(8 * i) }
 }

@@ -49,7 +49,6 @@ fn print_on_one_core(log: io.File, start: Size, end: Size, size: Size) {
 
   var buffer = List.filled(min(size, end - start), u8(0)), from = start
   while from < end {
-    invariant start <= from <= end and buffer.size == min(size, end - start)
     invariant every text: List<u8> {
       if io.holds(log.name, text) {
         if from == start {

@@ -4,11 +4,6 @@ proof fn byte_is_flagged(text: [u8], at: Int, flags: [u8], k: Int, wanted: Ascii
   require 0 <= at <= text.size - 64, flags.size == 64, 0 <= k < 64
   require flags.load_le64(8 * (k / 8)) == flag_other_bytes(text.load_le64(at + 8 * (k / 8)), wanted)
   claim (flags[k] < 0x80) == (text[at + k] == wanted)
-
-  loaded_word_has_bytes(text, at + 8 * (k / 8))
-  loaded_word_has_bytes(flags, 8 * (k / 8))
-  prove byte_of(flags.load_le64(8 * (k / 8)), k % 8) == flags[k]
-  prove byte_of(text.load_le64(at + 8 * (k / 8)), k % 8) == text[at + k]
 }
 
 proof fn clearing_a_bit_counts_down(mask: u64) {

@@ -33,8 +33,6 @@ proof fn ends_increase(saved: [u8], text: [u8], first: Int, last: Int) {
 proof fn first_line_starts_at_zero(saved: [u8], text: [u8]) {
   require is_nearly_index_of(saved, text)
   claim end_of_lines(saved, text, 0) == 0
-
-  starts_are_consecutive(text, layout.indexed_size(saved), layout.counts_lone_cr(saved))
 }
 
 // Between an offset's two neighbors, a line starts at that offset and nowhere else.
