@@ -7,10 +7,8 @@ import ./layout {
   Header, end_of_lines, field_size, header_size, is_index_of, is_nearly_index_of, magic,
   trailer_size,
 }
-import ./plain { is_line_start, starts_between }
+import ./plain
 import ./snapshot { Snapshot }
-
-part proofs/index
 
 pub table Problem | message: Str {
   is_the_log      | "the index can't be the log itself"
@@ -118,7 +116,12 @@ fn write_index(
 
   write_header(edit writer, header)
   with Draft = SharedWriter { writer: writer.take() } {
-    chunks.scan(log, header.log.size, chunk_size, header.lone_cr, offsets => Draft.add(offsets))
+    chunks.scan(log, header.log.size, chunk_size, header.lone_cr, offsets => {
+      claim if succeeds { Draft.add.calls.size == 1 and Draft.add(offsets) returned _ }
+
+      Draft.add(offsets)
+    })
+
     writer = Draft.release()
   }
 
@@ -238,16 +241,6 @@ pub fn Index.locate(self, log: io.File, first: Int, last: Int) -> (Size, Size) {
 
   start = @checked_offset_after(log, first - 1)
   end = @checked_offset_after(log, last)
-  prove every saved: List<u8> {
-    every text: List<u8> {
-      if is_nearly_index_of(saved, text) and @agrees_with(saved) {
-        end_of_lines(saved, text, first - 1) < end_of_lines(saved, text, last)
-      }
-    }
-  } by {
-    ends_increase(saved, text, first - 1, last)
-  }
-
   if start >= end { fail Problem.damaged }
   (start, end)
 }
@@ -270,44 +263,9 @@ fn Index.checked_offset_after(self, log: io.File, lines: Size) -> Size {
     }
   }
 
-  prove every saved: List<u8> {
-    every text: List<u8> {
-      if is_nearly_index_of(saved, text) { end_of_lines(saved, text, 0) == 0 }
-    }
-  } by {
-    first_line_starts_at_zero(saved, text)
-  }
-
   if lines == 0 { return 0 }
-  prove every saved: List<u8> {
-    every text: List<u8> {
-      if is_nearly_index_of(saved, text) and @agrees_with(saved) and lines < @line_count {
-        0
-          <= end_of_lines(saved, text, lines - 1)
-          < end_of_lines(saved, text, lines)
-          < end_of_lines(saved, text, lines + 1)
-          <= @header.log.size
-      }
-    }
-  } by {
-    ends_increase(saved, text, lines - 1, lines)
-    ends_increase(saved, text, lines, lines + 1)
-  }
-
   offset = @offset_after(lines)
   if lines == @line_count { return offset }
-
-  prove every saved: List<u8> {
-    every text: List<u8> {
-      if is_nearly_index_of(saved, text) and @agrees_with(saved) {
-        (offset == end_of_lines(saved, text, lines))
-          == (end_of_lines(saved, text, lines - 1) < offset < end_of_lines(saved, text, lines + 1)
-            and is_line_start(text, offset, @header.lone_cr))
-      }
-    }
-  } by {
-    only_start_between(saved, text, lines, offset)
-  }
 
   if not (@offset_after(lines - 1) < offset < @offset_after(lines + 1)) { fail Problem.damaged }
   around = read_part(log, offset - 1, 2)

@@ -2,8 +2,10 @@
 
 import system { FileTime }
 import ./fields { encodes }
-import ./plain { starts_between }
+import ./plain { is_line_start, starts_between }
 import ./snapshot { Snapshot }
+
+part proofs/layout
 
 pub const magic = "LINEIDX1"
 

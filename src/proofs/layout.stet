@@ -1,4 +1,4 @@
-part of index
+part of layout
 
 // The line starts are in order, and there's no other between two of them.
 proof fn starts_are_consecutive(text: [u8], size: Int, lone_cr: Bool) {
@@ -20,27 +20,36 @@ proof fn starts_are_consecutive(text: [u8], size: Int, lone_cr: Bool) {
   if size > 0 { starts_are_consecutive(text, size - 1, lone_cr) }
 }
 
-proof fn ends_increase(saved: [u8], text: [u8], first: Int, last: Int) {
-  require is_nearly_index_of(saved, text), 0 <= first < last <= layout.line_count_of(saved)
+pub proof fn ends_increase(saved: [u8], text: [u8], first: Int, last: Int) {
+  about end_of_lines(saved, text, first), end_of_lines(saved, text, last)
+
+  require is_nearly_index_of(saved, text), 0 <= first < last <= line_count_of(saved)
+
   claim 0
     <= end_of_lines(saved, text, first)
     < end_of_lines(saved, text, last)
-    <= layout.indexed_size(saved)
+    <= indexed_size(saved)
 
-  starts_are_consecutive(text, layout.indexed_size(saved), layout.counts_lone_cr(saved))
+  starts_are_consecutive(text, indexed_size(saved), counts_lone_cr(saved))
 }
 
-proof fn first_line_starts_at_zero(saved: [u8], text: [u8]) {
+pub proof fn first_line_starts_at_zero(saved: [u8], text: [u8]) {
+  about is_nearly_index_of(saved, text)
+
   require is_nearly_index_of(saved, text)
+
   claim end_of_lines(saved, text, 0) == 0
 }
 
 // Between an offset's two neighbors, a line starts at that offset and nowhere else.
-proof fn only_start_between(saved: [u8], text: [u8], lines: Int, at: Int) {
-  require is_nearly_index_of(saved, text), 0 < lines < layout.line_count_of(saved)
+pub proof fn only_start_between(saved: [u8], text: [u8], lines: Int, at: Int) {
+  about end_of_lines(saved, text, lines), is_line_start(text, at, counts_lone_cr(saved))
+
+  require is_nearly_index_of(saved, text), 0 < lines < line_count_of(saved)
+
   claim (at == end_of_lines(saved, text, lines))
     == (end_of_lines(saved, text, lines - 1) < at < end_of_lines(saved, text, lines + 1)
-      and is_line_start(text, at, layout.counts_lone_cr(saved)))
+      and is_line_start(text, at, counts_lone_cr(saved)))
 
-  starts_are_consecutive(text, layout.indexed_size(saved), layout.counts_lone_cr(saved))
+  starts_are_consecutive(text, indexed_size(saved), counts_lone_cr(saved))
 }
