@@ -34,6 +34,15 @@ test "it saves the offsets, with a lone CR as an ending only on request" with sc
   })
 }
 
+test "the header has the choice of endings, the size and the CRC-32C" with scenarios {
+  with_log("123456789", () => {
+    expect run_command("log idx --lone-cr").exit_code == 0
+    bytes = read_file_bytes("idx") else panic("no index was saved")
+    expect bytes.le64(8) == 1 and bytes.le64(16) == 9
+    expect bytes.le64(48) == 0xe306_9283  // This is the standard's own check value.
+  })
+}
+
 test "an empty log has no lines" with scenarios {
   with_log("", () => {
     expect run_command("log idx") == printed("0 lines\n")

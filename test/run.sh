@@ -27,6 +27,8 @@ expect 0 'two\rthree\n' '' --lines 2:3 log idx
 # A log that has grown is shown as it was, with a warning if the range reaches its old end.
 printf 'teen\nfifteen\n' >> log
 expect 0 'two\r' '' log idx --lines 2
+expect 0 'three\n' '' log idx --lines 3
+expect 0 'four' 'has grown' log idx --lines 4
 expect 0 'three\nfour' 'has grown' log idx --lines 3:
 expect 1 '' 'has grown' log idx --lines 5
 expect 0 '5 lines\n' '' log idx --lone-cr
@@ -43,6 +45,14 @@ expect 1 '' "doesn't match" log idx --lines 9000
 echo 10001 | cat log - > edited
 mv edited log
 expect 1 '' "doesn't match" log idx --lines 9000
+
+# This one keeps the size and the time, and is at the first byte that the checksum covers.
+seq 10000 > log
+touch -t 202001010000 log
+expect 0 '10,000 lines\n' '' log idx
+printf x | dd of=log bs=1 seek=$(($(wc -c < log) - 4096)) conv=notrunc 2> /dev/null
+touch -t 202001010000 log
+expect 1 '' "doesn't match" log idx --lines 1
 
 mkfifo pipe
 mkdir folder
