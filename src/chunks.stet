@@ -117,8 +117,6 @@ fn scan_span(
   offsets.clear()
   var from = start
   while from < end {
-    invariant start <= from <= end and offsets.size % fast.offset_size == 0
-
     // The chunks so far have given all their offsets, and no other.
     invariant every text: List<u8> {
       if io.holds(log.name, text) {

@@ -126,7 +126,6 @@ inline fn store_block(
   edit room = offsets[used..used + block_size * offset_size]
   end = used + offset_size * store_offsets(edit room, window_start + block + 1, endings)
   proof mask_marks_starts(window, window_start, block, 0, endings, lone_cr)
-  proof fields.encodings_join(offsets[..used], offsets[used..end])
   end
 }
 
@@ -170,8 +169,6 @@ pub simd fn add_line_starts(
     offsets.grow_by(room_step, 0)
     last_room = offsets.size - block_size * offset_size
     while block < blocks_end and used <= last_room {
-      invariant block < window.size and used <= offsets.size
-
       // The used part has the line starts of the blocks so far, and the rest is junk.
       invariant encodes(
         offsets[..used],

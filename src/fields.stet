@@ -14,8 +14,3 @@ pub spec fn numbers_in(bytes: [u8]) -> List<Int> {
 pub spec fn encodes(bytes: [u8], numbers: [Int]) -> Bool {
   bytes.size == 8 * numbers.size and numbers_in(bytes) == numbers
 }
-
-pub proof fn encodings_join(left: [u8], right: [u8]) {
-  require left.size % 8 == 0
-  claim numbers_in(left + right) == numbers_in(left) + numbers_in(right)
-}

@@ -140,6 +140,4 @@ pub proof fn parts_make_an_index(header: Header, offsets: [u8], text: [u8]) {
   require encodes(offsets, starts_between(text, 0, header.log.size, header.lone_cr))
 
   claim is_whole(saved, header) and is_index_of(saved, text)
-
-  prove every i in 0..offsets.size / 8 { field_at(saved, 56 + 8 * i) == offsets.load_le64(8 * i) }
 }
