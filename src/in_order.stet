@@ -160,6 +160,7 @@ fn work(
 
   claim before send_ready(first, _) { last Pieces.finish returned next and next == first }
   claim if succeeds { Pieces.finish.calls.size == send_ready.calls.size }
+  claim if succeeds { last wait_for_job returned :stop }
 
   var scratch = List<u8>()
   loop {
