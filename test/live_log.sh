@@ -30,6 +30,14 @@ for rewrite in ': > log' 'seq 2 2400000 > log'; do
   test -z "$(ls -A saved)"
 done
 
+# A file that takes the index's name meanwhile is left alone, whether it's the log or another.
+for arrival in 'mv log saved/idx' 'cp log saved/idx'; do
+  while_indexing "$arrival"
+  seq 2000000 | cmp - saved/idx
+  test "$code" = 1
+  test "$(ls -A saved)" = idx
+done
+
 # Runs a command while a range is partly printed to a reader that has paused, as a pager does, and
 # leaves the exit code in $code.
 while_printing() {
