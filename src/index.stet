@@ -64,10 +64,9 @@ pub fn SharedWriter.release(edit self) -> Writer { @writer.take() }
 // meanwhile is left out. If it fails or is killed, `path` never has part of an index.
 pub fn build(log: io.File, path: Path, chunk_size: chunks.ChunkSize, lone_cr: Bool) -> Int {
   claim never uses files except [files.read, file_changes.save_by_writer, Writer.add]
+  claim before check_replaceable(file, checked) { file.name == log.name and checked == path }
   claim before file_changes.save_by_writer(saved, is_durable, _) {
-    saved == path and is_durable and any check_replaceable(file, checked) returned _ {
-      file.name == log.name and checked == saved
-    }
+    saved == path and is_durable and check_replaceable returned _
   }
 
   claim before write_index(_, file, header, _) {
@@ -79,6 +78,12 @@ pub fn build(log: io.File, path: Path, chunk_size: chunks.ChunkSize, lone_cr: Bo
   var line_count = 0
   file_changes.save_by_writer(path, (edit writer) => {
     claim if succeeds { write_index.calls.size == 1 and write_index returned _ }
+
+    // Another file can take the name during any slow step, so the last look comes after them all.
+    claim if succeeds {
+      after write_index returned _ { Writer.sync returned _ }
+        and after Writer.sync returned _ { check_replaceable returned _ }
+    }
 
     line_count = write_index(edit writer, log, header, chunk_size)
   })
