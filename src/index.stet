@@ -63,7 +63,7 @@ pub fn SharedWriter.release(edit self) -> Writer { @writer.take() }
 // Saves an index of `log` at `path`, and returns the number of lines. What's added to the log
 // meanwhile is left out. If it fails or is killed, `path` never has part of an index.
 pub fn build(log: io.File, path: Path, chunk_size: chunks.ChunkSize, lone_cr: Bool) -> Int {
-  claim never uses files except [files.read, file_changes.save_by_writer, Writer.add]
+  claim never uses files except [files.read, file_changes.save_by_writer, Writer.add, Writer.sync]
   claim before check_replaceable(file, checked) { file.name == log.name and checked == path }
   claim before file_changes.save_by_writer(saved, is_durable, _) {
     saved == path and is_durable and check_replaceable returned _
@@ -86,6 +86,8 @@ pub fn build(log: io.File, path: Path, chunk_size: chunks.ChunkSize, lone_cr: Bo
     }
 
     line_count = write_index(edit writer, log, header, chunk_size)
+    writer.sync()
+    check_replaceable(log, path)
   })
 
   line_count
