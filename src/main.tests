@@ -77,6 +77,17 @@ test "a slip in the operands doesn't destroy the log" with scenarios {
   })
 }
 
+test "a text that starts with an index's magic isn't taken for an index" with scenarios {
+  text = each("LINEIDX1\n", "LINEIDX1 written at 09:00\n".repeat(8))
+  with_log("a\n", () => {
+    write_file("notes", text)
+    expect run_command("log notes")
+      == refused("notes: it exists and isn't a line index, so it was left alone")
+    expect read_file("notes") == text
+    expect run_command("log notes --lines 1") == refused("notes: it isn't a line index")
+  })
+}
+
 test "whatever fails, the index is the old one or the new one" with scenarios {
   with_log("a\rb\nc\n", () => {
     if each(false, true) { expect run_command("log idx").exit_code == 0 }
