@@ -23,11 +23,23 @@ fn starts_with_magic(file: io.File) -> Bool {
   file.read_exact(0, magic.size) is some(start) and start == magic.bytes
 }
 
+// Text may have tabs, colors and any language, but none of the control bytes before the bell.
+spec fn is_text(contents: [u8]) -> Bool {
+  every byte in contents { byte >= 7 }
+}
+
 // Only an index is ever replaced, so swapping the command's two operands can't destroy a log.
 fn check_replaceable(log: io.File, path: Path) {
   claim every contents: List<u8> {
     if succeeds and io.holds(path.display(), contents) {
       io.stat(path) returned none or contents.starts_with("LINEIDX1")
+    }
+  }
+
+  // Whatever an index looks like, no text is lost, unless it's the magic and nothing more.
+  claim every contents: List<u8> {
+    if succeeds and io.holds(path.display(), contents) and is_text(contents) {
+      io.stat(path) returned none or contents == "LINEIDX1"
     }
   }
 
