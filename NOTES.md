@@ -26,9 +26,11 @@
 - If the log stops matching while it's being indexed, that's an error, and no index is saved.
 - If it stops matching while a range is being printed, that's an error too, but it may only come
   after the wrong bytes have been printed.
-- An existing INDEX is replaced only if it's a line index and isn't the log. Even an empty file is
-  left alone, since it may be a log. INDEX is looked at before the scan and again just before it's
-  replaced, so only a file that arrives between that last look and the rename can be lost.
+- An existing INDEX is replaced only if it starts as a line index does and isn't the log. That means
+  `LINEIDX1` and then a byte of 0 or 1, or nothing more, so a damaged index can usually be replaced.
+  Even an empty file is left alone, since it may be a log.
+- INDEX is looked at before the scan and again just before it's replaced, so only a file that
+  arrives between that last look and the rename can be lost.
 - A run that's killed may leave a hidden file beside INDEX, which the next run removes.
 - The log has to be a regular file. Pipes, folders and the files in /proc are refused.
 - In sizes, K, M and G are powers of 1,024. Memory use grows with the chunk size.

@@ -18,9 +18,12 @@ pub table Problem | message: Str {
   stale           | "it doesn't match the log, so index the log again"
 }
 
-fn starts_with_magic(file: io.File) -> Bool {
+fn starts_as_index(file: io.File) -> Bool {
   if file.stat().kind is not :file { return false }  // Reading a pipe could wait forever.
-  file.read_exact(0, magic.size) is some(start) and start == magic.bytes
+  if file.read_exact(0, magic.size) is not some(start) or start != magic.bytes { return false }
+
+  // Text can spell the magic too. In an index that wasn't cut short there, a zero or a one follows.
+  file.read_exact(magic.size, 1) is not some(next) or next[0] <= 1
 }
 
 // Text may have tabs, colors and any language, but none of the control bytes before the bell.
@@ -54,7 +57,7 @@ fn check_replaceable(log: io.File, path: Path) {
 
   existing = io.stat(path) else return
   if existing.is_same_file(log.stat()) { fail Problem.is_the_log }
-  if not starts_with_magic(io.open(path)) { fail Problem.would_overwrite }
+  if not starts_as_index(io.open(path)) { fail Problem.would_overwrite }
 }
 
 // Lends the new index's writer to whichever core has the next offsets.
@@ -210,7 +213,7 @@ pub fn open(path: Path, log: io.File) -> Index {
   }
 
   file = io.open(path)
-  if not starts_with_magic(file) { fail Problem.not_an_index }
+  if not starts_as_index(file) { fail Problem.not_an_index }
 
   offsets_size = file.size() - header_size - trailer_size
   if offsets_size < 0 or offsets_size % field_size != 0 { fail Problem.damaged }
