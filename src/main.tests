@@ -2,8 +2,10 @@
 
 import server/scenarios {
   CommandResult, check_all_or_nothing, check_concurrent, read_file, read_file_bytes, run_command,
-  start_command, write_file,
+  main_host, start_command, wait, write_file,
 }
+import file_details
+import system { FileTime }
 
 // Runs a test's commands on a machine that has one file, named "log".
 fn with_log(text: Str, scene: fn()) {
@@ -233,5 +235,30 @@ test "a log that was rewritten is refused until it's indexed again" with scenari
 
     expect run_command("log idx").exit_code == 0
     expect run_command("log idx --lines 1") == printed("c\n")
+  })
+}
+
+// The system gives a file its new time as a write begins, and its new size only afterward. This is
+// the first of those steps.
+fn touch_log() {
+  main_host().run_function(() => {
+    later = FileTime.from_seconds(io.open("log").stat().modified.seconds + 1)
+    file_details.set_times("log", later, later)
+  })
+}
+
+fn add_to_log(text: Str) {
+  main_host().run_function(() => io.open_to_write("log").add(text))
+}
+
+test "a log that's in the middle of being added to is still served" with scenarios {
+  with_log("a\nb\n", () => {
+    expect run_command("log idx").exit_code == 0
+    touch_log()
+    process = start_command("log idx --lines 1")
+    wait(100ms)
+    add_to_log("c\n")
+    expect process.wait_for_exit(1m) == 0
+    expect process.stdout() == "a\n"
   })
 }
