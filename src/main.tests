@@ -5,6 +5,7 @@ import server/scenarios {
   main_host, start_command, wait, write_file,
 }
 import file_details
+import sim
 import system { FileTime }
 
 // Runs a test's commands on a machine that has one file, named "log".
@@ -260,5 +261,31 @@ test "a log that's in the middle of being added to is still served" with scenari
     add_to_log("c\n")
     expect process.wait_for_exit(1m) == 0
     expect process.stdout() == "a\n"
+  })
+}
+
+// This is more file operations than any of the commands below makes.
+const max_operations = 50
+
+test "a log that's only added to is never refused, whenever the append comes" with scenarios {
+  (command, output) = each(("log idx", "2 lines\n"), ("log idx --lines 1", "a\n"))
+  (operation, is_slow) = (each(1..=max_operations), each(false, true))
+  with_log("a\nb", () => {
+    expect run_command("log idx").exit_code == 0
+    (process, append) = sim.pause_at_file_operation(
+      operation,
+      1m,
+      () => {
+        started = start_command(command)
+        wait(100ms)
+        started
+      },
+      _ => if is_slow { touch_log() } else { add_to_log("c") },
+    )
+
+    if operation == max_operations { expect append is none }
+    if is_slow { add_to_log("c") }
+    expect process.wait_for_exit(1m) == 0
+    expect process.stdout() == output
   })
 }
