@@ -21,6 +21,8 @@
 - A log matches its index if its last 4,096 indexed bytes are the same, and it either has the same
   size and modification time, or is larger and has the same inode. So an edit in place that keeps
   the length, followed by an append, can go unnoticed: only reading the whole log would show it.
+- If only a log's time has moved, an append may be under way. The tool waits about half a second
+  for the log to grow, and refuses it if it doesn't.
 - What's added to a log during or after indexing is left out, even the rest of an unfinished last
   line. A range that reaches the index's last line then gets a warning on standard error.
 - If the log stops matching while it's being indexed, that's an error, and no index is saved.

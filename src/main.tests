@@ -264,6 +264,27 @@ test "a log that's in the middle of being added to is still served" with scenari
   })
 }
 
+test "a log whose time moves without its growing is refused" with scenarios {
+  with_log("a\nb\n", () => {
+    expect run_command("log idx").exit_code == 0
+    touch_log()
+    expect run_command("log idx --lines 1")
+      == refused("idx: it doesn't match the log, so index the log again")
+  })
+}
+
+test "a log that's rewritten while the tool waits for an append is refused" with scenarios {
+  with_log("a\nb\n", () => {
+    expect run_command("log idx").exit_code == 0
+    touch_log()
+    process = start_command("log idx --lines 1")
+    wait(100ms)
+    main_host().run_function(() => io.open_to_write("log").write_at(0, "c\nd\ne\n"))
+    expect process.wait_for_exit(1m) == 1
+    expect process.stdout() == ""
+  })
+}
+
 // This is more file operations than any of the commands below makes.
 const max_operations = 50
 

@@ -4,10 +4,15 @@
 import crc
 import io
 import system { FileTime }
+import tasks
 
 // The checksum covers this many bytes at the end. An insertion or a deletion anywhere before them
 // moves other bytes there.
 const tail_size = 4096
+
+// An append gets half a second to finish. Most take microseconds, but a busy disk can hold one up.
+const max_looks = 100
+const time_between_looks = 5ms
 
 pub data Snapshot { size: Size, modified: FileTime, inode: Int, tail_checksum: u32 }
 
@@ -40,12 +45,24 @@ fn checksum_before(log: io.File, end: Size) -> u32? {
 }
 
 pub fn Snapshot.change_in(self, log: io.File) -> Change {
+  for _ in 0..max_looks {
+    if @evident_change(log) is some(change) { return change }
+    _ = tasks.sleep(time_between_looks)
+  }
+
+  :rewritten
+}
+
+// Returns none if only the log's time has moved. That may be an edit, or an append that's under
+// way, since a write sets the time as it begins and the size as it ends.
+fn Snapshot.evident_change(self, log: io.File) -> Change? {
   now = log.stat()
   if checksum_before(log, @size) != @tail_checksum { return :rewritten }
 
   // The inode isn't compared here, so that a log can be moved or copied along with its time.
   if now.size == @size and now.modified == @modified { return :unchanged }
-  if now.size > @size and now.inode == @inode { :appended } else { :rewritten }
+  if now.size < @size or now.inode != @inode { return :rewritten }
+  if now.size > @size { :appended } else { none }
 }
 
 // Call this after reading the log, since what was read may have been a mix of two versions.
