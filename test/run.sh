@@ -64,3 +64,12 @@ expect 1 '' 'left alone' log pipe
 expect 1 '' "isn't a line index" log pipe --lines 1
 expect 1 '' 'the log itself' log link
 if [ -r /proc/version ]; then expect 1 '' 'regular file' /proc/version idx; fi
+
+# Output that can't be written is a failure like any other.
+if [ -w /dev/full ]; then
+  for arguments in 'log idx' --help; do
+    code=0
+    "$PROGRAM" $arguments > /dev/full 2> err || code=$?
+    test "$code: $(cat err)" = '1: lineindex: standard output: the disk is full'
+  done
+fi
