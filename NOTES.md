@@ -33,6 +33,7 @@
   Even an empty file is left alone, since it may be a log.
 - INDEX is looked at before the scan and again just before it's replaced, so only a file that
   arrives between that last look and the rename can be lost.
+- The count of lines is printed last. If that fails, it's an error, but the index stays saved.
 - A run that's killed may leave a hidden file beside INDEX, which the next run removes.
 - The log has to be a regular file. Pipes, folders and the files in /proc are refused.
 - In sizes, K, M and G are powers of 1,024. Memory use grows with the chunk size.

@@ -105,7 +105,7 @@ fn run(options: Options) {
   } else {
     chunk_size = options.chunk_size?.bytes else chunks.default_size
     line_count = index.build(log, options.index.path(), chunk_size, options.lone_cr)
-    Console.print(line_count.with_noun("line"))
+    printing.write("{line_count.with_noun("line")}\n")
   }
 }
 
@@ -114,8 +114,22 @@ const closed_pipe_code: u8 = 141
 
 fn report_failure(message: Str) -> u8 { io.report(1, "lineindex: {system.unquoted_line(message)}") }
 
+fn print_help(lines: [LogLine]) -> u8 {
+  printing.write(lines.map(line => "{line}\n").join("")) catch failure {
+    return match failure {
+      printing.ReaderGone(_) => closed_pipe_code
+      io.Error(e) => report_failure(e.unquoted())
+    }
+  }
+
+  0
+}
+
 fn main() -> u8 {
-  options = cli.read<Options>("lineindex") catch e { return cli.report(e) }
+  options = cli.read<Options>("lineindex", prints_help: false) catch e {
+    return if e.reason is :help { print_help(e.help) } else { cli.report(e) }
+  }
+
   run(options) catch failure {
     return report_failure(match failure {
       printing.ReaderGone(_) => return closed_pipe_code

@@ -53,6 +53,15 @@ test "an empty log has no lines" with scenarios {
   })
 }
 
+test "the help is printed" with scenarios {
+  with_log("", () => {
+    outcome = run_command("--help")
+    expect outcome == printed(outcome.stdout)
+    expect outcome.stdout.starts_with("usage: lineindex [options] LOG INDEX\n")
+    expect outcome.stdout.contains("\n  -l, --lines RANGE ")
+  })
+}
+
 test "a missing log is reported" with scenarios {
   with_log("", () => {
     expect run_command("x idx") == refused("x: no such file or folder")
@@ -221,7 +230,7 @@ test "a flipped bit in an index gives the right lines or an error" with scenario
 test "a reader that goes away ends the tool with 141" with scenarios {
   with_log("a\n", () => {
     expect run_command("log idx").exit_code == 0
-    process = start_command("log idx --lines 1")
+    process = start_command(each("log idx --lines 1", "log idx", "--help"))
     process.close_output()
     expect process.wait_for_exit(1m) == 141
   })

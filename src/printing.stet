@@ -67,7 +67,8 @@ fn print_on_one_core(log: io.File, start: Size, end: Size, size: Size) {
   }
 }
 
-fn write(bytes: [u8]) {
+// Unlike `Console.print`, this lets the caller report a failure and choose the exit code.
+pub fn write(bytes: [u8]) {
   io.write_stdout(bytes) catch io.Error { reason: :closed, .. } { fail ReaderGone {} }
 }
 
