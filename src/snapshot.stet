@@ -7,7 +7,7 @@ import system { FileTime }
 import tasks
 
 // The checksum covers this many bytes at the end. An insertion or a deletion anywhere before them
-// moves other bytes there.
+// moves other bytes there, which shows unless the log repeats itself.
 const tail_size = 4096
 
 // An append gets half a second to finish. Most take microseconds, but a busy disk can hold one up.
