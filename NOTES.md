@@ -1,23 +1,7 @@
 # Notes
 
 ## Open questions
-- **May a log grow after it's indexed?** SPEC.md doesn't say. A log that's in use would never have
-  a fresh index, so one that has only been added to is still served, as it was when it was indexed.
-  Any other change that's noticed is refused. But only reading the whole log would show that it has
-  just been added to, so rule 5 has a gap. These give wrong lines and exit with 0:
-  - An edit in place that keeps the length, with an append before or after it. Index `seq 10000`,
-    change the first LF to a space and add a line: line 9000 prints as `9000`, and should be `9001`.
-  - A longer log written over the old one, as by `>`, if both repeat the same bytes where the old
-    one ended, as a retry loop or a dump's padding does. Index `started pid 12345` and 2,000 `retry`
-    lines, then write `started`, `config`, `ok` and 3,000 of them: line 1 prints as three lines.
-
-  Refusing every log that has grown would close both, but then a log in use couldn't be read.
-- **Should the index have checksums of its own?** It has none, which is rule 5's other gap. Adding
-  them would change the layout that README.md gives to viewers. These exit with 0:
-  - If the bit for a lone CR flips to 1, `--lines --lone-cr` counts lines as if it weren't given.
-  - If the size is damaged and the log ends in repeated bytes, the last line can be cut short, with
-    a false warning that the log has grown.
-  - If a run of offsets is replaced by those of other lines, it's those lines that are printed.
+None.
 
 ## Rules that must always hold
 1. The offsets are the ones that I'd get by examining the file one byte at a time, whatever the
@@ -25,21 +9,37 @@
 2. The offsets are strictly increasing, and each is zero or directly after a line ending.
 3. CR LF is one ending, even across two chunks. A CR on its own ends a line only if I ask for that.
 4. No line is left out: a last line without an ending is indexed, and an empty file has no lines.
-5. When I ask for a range, I get exactly those lines' bytes, or an error.
+5. When I ask for a range, I get exactly those lines' bytes, or an error. The only exceptions are
+   the edits and the damage that README.md says go unnoticed.
 6. Indexing never harms my log, and never leaves half an index.
+7. After any series of appends and updates, the offsets are exactly those that indexing the log
+   afresh would give, wherever the appends were cut and whatever the chunk size.
+8. An update never harms my log or another file. If it's killed, or the power or the disk fails,
+   INDEX still answers as it did before the update or as it would after, and the next update works.
+9. Updates, indexing and printing may run at once on one INDEX. That never gives wrong lines or
+   makes a good index look damaged, and a pager that's left open holds no update up.
 
 ## Other rules
 - A range that runs past the last line stops there. One that starts past it is an error.
-- Printing never builds or updates an index. `--lines` with `--lone-cr` is an error if the index was
-  built without it, and `--chunk-size` has no effect on printing.
+- Without `--update`, printing writes no file, `--lone-cr` is an error if the index was built without
+  it, and `--chunk-size` has no effect on printing.
+- `--last N` follows the rules of `--lines`, but prints nothing for an index of no lines. N is written
+  in digits alone, and may be as large as I like.
+- If the log has only grown, an update reads and writes in proportion to what was added. If it's
+  unchanged, INDEX isn't written. A missing INDEX is built with no message.
+- An update starts again, with one line on standard error, if INDEX is damaged, doesn't match the
+  log, or was built without a `--lone-cr` that's now given. It keeps the index's choice about lone
+  CRs if the ninth byte, which holds that, is still there.
+- An update that prints lines gives no count and no warning about growth, and stays saved even if the
+  range is refused.
 - A log matches its index if its last 4,096 indexed bytes are the same, and it either has the same
-  size and modification time, or is larger and has the same inode. So an edit before those bytes
-  also goes unnoticed if it keeps the size and puts the time back.
+  size and modification time, or is larger and has the same inode. Updates use the same test.
 - If only a log's time has moved, an append may be under way. The tool waits about half a second
   for the log to grow, and refuses it if it doesn't.
 - What's added to a log during or after indexing is left out, even the rest of an unfinished last
   line. A range that reaches the index's last line then gets a warning on standard error.
-- If the log stops matching while it's being indexed, that's an error, and no index is saved.
+- If the log stops matching while it's being scanned, for indexing or an update, that's an error, and
+  INDEX answers as it did before.
 - If it stops matching while a range is being printed, that's an error too, but it may only come
   after the wrong bytes have been printed.
 - An existing INDEX is replaced only if it starts as a line index does and isn't the log. That means
