@@ -8,7 +8,7 @@ import ./chunks
 import ./index
 import ./layout { end_of_lines }
 import ./printing
-import ./range { LineRange }
+import ./range { LineCount, LineRange, Selection }
 import ./snapshot
 
 // Saving an index is the only way that the program changes any file.
@@ -19,12 +19,19 @@ data Options {
   log: cli.File,
   index: cli.File,
   lines: LineRange?,       // print line N, lines FIRST:LAST, or FIRST: to the end
+  last: LineCount?,        // print the last N lines
   lone_cr: Bool,           // count a CR with no LF after it as a line ending
   chunk_size: ByteCount?,  // bytes to read at a time, such as 4096 or 1M (default: 128K)
-}
+} where lines is none or last is none, "--lines and --last can't be used together"
 
 Options is cli.Cli {
-  log as "LOG", index as "INDEX", lines as "-l --lines RANGE", chunk_size as "--chunk-size SIZE"
+  log as "LOG", index as "INDEX", lines as "-l --lines RANGE", last as "--last N"
+  chunk_size as "--chunk-size SIZE"
+}
+
+fn Options.selection(self) -> Selection? {
+  if @lines is some(range) { return :range(range) }
+  :last(try @last)
 }
 
 type ByteCount { bytes: chunks.ChunkSize }
@@ -49,11 +56,18 @@ fn Refusal.message(self) -> Text {
   }
 }
 
-fn print_lines(log: io.File, index_path: Path, range: LineRange, lone_cr: Bool) {
+fn print_lines(log: io.File, index_path: Path, selection: Selection, lone_cr: Bool) {
   claim never uses files except [files.read]
   claim never uses Stdout except [printing.print_bytes]
   claim printing.print_bytes.calls.size <= 1
-  claim if succeeds { printing.print_bytes returned _ }
+
+  // It only succeeds without printing if it's asked for the last lines of none.
+  claim every bytes: List<u8> {
+    if succeeds and io.holds(index_path.display(), bytes) {
+      printing.print_bytes returned _
+        or (selection is :last(_) and layout.line_count_of(bytes) == 0)
+    }
+  }
 
   // If the two files hold a log and its index, it prints from the start of the range's first line
   // to the end of its last, or of the log's last.
@@ -64,7 +78,8 @@ fn print_lines(log: io.File, index_path: Path, range: LineRange, lone_cr: Bool) 
             and io.holds(log.name, text)
             and layout.is_nearly_index_of(bytes, text) {
           line_count = layout.line_count_of(bytes)
-          range.first <= line_count
+          selection.range_in(line_count) is some(range)
+            and range.first <= line_count
             and start == end_of_lines(bytes, text, range.first - 1)
             and end == end_of_lines(bytes, text, range.last else line_count)
             and (layout.counts_lone_cr(bytes) or not lone_cr)
@@ -80,17 +95,19 @@ fn print_lines(log: io.File, index_path: Path, range: LineRange, lone_cr: Bool) 
 
   // A range is refused only if it starts past the last line.
   claim every bytes: List<u8> {
-    if io.holds(index_path.display(), bytes) and range.first <= layout.line_count_of(bytes) {
+    if io.holds(index_path.display(), bytes)
+        and (selection is not :range(range) or range.first <= layout.line_count_of(bytes)) {
       never fails :past_end(_, _)
     }
   }
 
   saved = index.open(index_path, log)
   if lone_cr and not saved.counts_lone_cr() { fail Refusal.built_without_lone_cr }
-  if saved.log_has_grown and range.reaches(saved.line_count) {
+  if saved.log_has_grown and selection.reaches_end(saved.line_count) {
     Log.line("lineindex: the log has grown since it was indexed, and what was added is left out")
   }
 
+  range = selection.range_in(saved.line_count) else return
   last =
     range.last_within(saved.line_count) else fail Refusal.past_end(range.first, saved.line_count)
   (start, end) = saved.locate(log, range.first, last)
@@ -100,8 +117,8 @@ fn print_lines(log: io.File, index_path: Path, range: LineRange, lone_cr: Bool) 
 
 fn run(options: Options) {
   log = snapshot.open_log(options.log.path())
-  if options.lines is some(range) {
-    print_lines(log, options.index.path(), range, options.lone_cr)
+  if options.selection() is some(selection) {
+    print_lines(log, options.index.path(), selection, options.lone_cr)
   } else {
     chunk_size = options.chunk_size?.bytes else chunks.default_size
     line_count = index.build(log, options.index.path(), chunk_size, options.lone_cr)

@@ -131,6 +131,43 @@ test "a range is printed with its endings as they are" with scenarios {
   })
 }
 
+test "the last lines are printed, or all of them if there are fewer" with scenarios {
+  with_log("one\r\ntwo\n\nlast", () => {
+    expect run_command("log idx") == printed("4 lines\n")
+    expect run_command("log idx --last 1") == printed("last")
+    expect run_command("log idx --last 3") == printed("two\n\nlast")
+    for count in ["4", "5", "9223372036854775807", "99999999999999999999"] {
+      expect run_command("log idx --last {count}") == printed("one\r\ntwo\n\nlast")
+    }
+
+    expect run_command("log idx --last 1 --lone-cr")
+      == refused("idx: it was built without --lone-cr, so index the log again")
+  })
+}
+
+test "the last lines are those of the index, with a warning if the log has grown" with scenarios {
+  (text, last_line) = each(("", ""), ("a\nb", "b"))
+  with_log(text, () => {
+    expect run_command("log idx").exit_code == 0
+    expect run_command("log idx --last 1") == printed(last_line)
+    add_to_log("c\n")
+    expect run_command("log idx --last 1") == CommandResult {
+      stdout: last_line,
+      stderr: "lineindex: the log has grown since it was indexed, and what was added is left out\n",
+    }
+  })
+}
+
+test "a bad --last is a bad command line" with scenarios {
+  with_log("a\n", () => {
+    for bad in ["", " 0", " 00", " -1", " +1", " 1.5", " 1K", " 1:2", "=", " 1 --lines 1"] {
+      outcome = run_command("log idx --last{bad}")
+      expect (outcome.exit_code, outcome.stdout) == (2, "")
+      expect read_file_bytes("idx") is none
+    }
+  })
+}
+
 test "the index remembers whether a lone CR ends a line" with scenarios {
   with_log("a\rb\n", () => {
     expect run_command("log idx").exit_code == 0

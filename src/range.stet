@@ -1,4 +1,4 @@
-// A range of lines, as the user writes it: N, FIRST:LAST or FIRST: for the rest of the file.
+// The lines that the user asks for: N, FIRST:LAST, FIRST: for the rest, or the last few.
 
 pub type LineNumber = Int where it >= 1
 
@@ -26,7 +26,7 @@ pub LineRange is Shown, FromText {
 fn parse_line_number(text: Str) -> LineNumber? { LineNumber.of(try text.parse_digits(10)) }
 
 // Whether the range goes at least as far as this line.
-pub fn LineRange.reaches(self, line: Int) -> Bool { @last is not some(last) or last >= line }
+fn LineRange.reaches(self, line: Int) -> Bool { @last is not some(last) or last >= line }
 
 spec fn LineRange.asks_for(self, line: Int) -> Bool {
   @first <= line and (@last is not some(last) or line <= last)
@@ -43,6 +43,50 @@ pub fn LineRange.last_within(self, line_count: Size) -> LineNumber? {
 
   if @first > line_count { return none }
   min(@last else line_count, line_count)
+}
+
+pub type PositiveSize = Size where it >= 1
+
+pub data LineCount { lines: PositiveSize }
+
+pub LineCount is Shown, FromText {
+  misfit = "must be a whole number of at least 1"
+
+  fn text(self) -> Text { "{@lines}" }
+
+  // No file has more lines than the largest Size, so a larger number means the same.
+  fn read(text: Str) -> LineCount? {
+    LineCount { lines: try PositiveSize.of(try text.bytes.parse_size_clamped()) }
+  }
+}
+
+pub type Selection = range(LineRange) | last(LineCount)
+
+// Whether it goes as far as the end of a file with this many lines.
+pub fn Selection.reaches_end(self, line_count: Size) -> Bool {
+  match self {
+    :range(range) => range.reaches(line_count)
+    :last(_) => true
+  }
+}
+
+// Returns the range that this stands for in a file with this many lines. The last lines of an empty
+// file make no range.
+pub fn Selection.range_in(self, line_count: Size) -> LineRange? {
+  claim match self {
+    :range(range) => result == range
+    :last(count) => if result is some(range) {
+      range.last == line_count and line_count - range.first + 1 == min(count.lines, line_count)
+    } else {
+      line_count == 0
+    }
+  }
+
+  match self {
+    :range(range) => range
+    :last(_) if line_count == 0 => none
+    :last(count) => LineRange { first: max(line_count - count.lines + 1, 1), last: line_count }
+  }
 }
 
 expect LineRange.read("7") == LineRange { first: 7, last: 7 }
