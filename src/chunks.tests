@@ -11,10 +11,16 @@ pub fn FoundOffsets.add(edit self, offsets: [u8]) { @bytes.extend(offsets) }
 
 pub fn FoundOffsets.all(self) -> List<Int> { fast.decode_offsets(@bytes) }
 
-fn scanned(text: [u8], size: Size, chunk_size: ChunkSize, lone_cr: Bool) -> List<Int> {
+fn scanned(
+  text: [u8],
+  size: Size,
+  chunk_size: ChunkSize,
+  lone_cr: Bool,
+  origin: Size = 0,
+) -> List<Int> {
   Fs.files["log"] = copy text
   with Found = FoundOffsets {} {
-    scan(io.open("log"), size, chunk_size, lone_cr, offsets => Found.add(offsets))
+    scan(io.open("log"), origin, size, chunk_size, lone_cr, offsets => Found.add(offsets))
     Found.all()
   }
 }
@@ -43,6 +49,21 @@ test "any chunk size gives the bytewise offsets" (pieces: List<Piece>, small: u8
 test "nothing is lost between spans" {
   text = "\r\n\n".repeat(max_span_chunks * 3)
   expect scanned(text, text.size, each(1, 2, 3), true) == plain.line_starts(text, true)
+}
+
+test "a scan can go on from wherever another stopped" {
+  text = "\n\r\n\r\nbc\r\r\nd\re\r"
+  (cut, chunk_size, lone_cr) = (each(0..=text.size), each(1, 2, 100), each(false, true))
+  earlier = scanned(text[..cut], cut, chunk_size, lone_cr)
+  expect earlier + scanned(text, text.size, chunk_size, lone_cr, origin: cut)
+    == plain.line_starts(text, lone_cr)
+}
+
+test "nothing is lost between the spans of a scan that goes on" {
+  text = "\r\n\n".repeat(max_span_chunks * 3)
+  origin = each(1, 2, 3, max_span_chunks)
+  expect scanned(text, text.size, each(1, 2), true, origin)
+    == plain.line_starts(text, true).filter(start => start >= origin)
 }
 
 test "what's added after the scan begins is left out" {

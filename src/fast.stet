@@ -129,7 +129,7 @@ inline fn store_block(
   end
 }
 
-inline fn put_offset(edit offsets: List<u8>, offset: Int) {
+pub inline fn put_offset(edit offsets: List<u8>, offset: Int) {
   require offset >= 0
   proved require offsets.size % offset_size == 0
   claim encodes(offsets, numbers_in(old offsets) + [offset])

@@ -121,9 +121,10 @@ fn write_index(
     and write_trailer.calls.size <= 1
 
   // The header comes first, and describes the scan that follows it.
-  claim before chunks.scan(file, size, _, lone_cr, _) {
+  claim before chunks.scan(file, origin, size, _, lone_cr, _) {
     write_header(header: header) returned _
       and file.name == log.name
+      and origin == 0
       and size == header.log.size
       and lone_cr == header.lone_cr
   }
@@ -138,7 +139,7 @@ fn write_index(
 
   write_header(edit writer, header)
   with Draft = SharedWriter { writer: writer.take() } {
-    chunks.scan(log, header.log.size, chunk_size, header.lone_cr, offsets => {
+    chunks.scan(log, 0, header.log.size, chunk_size, header.lone_cr, offsets => {
       claim if succeeds { Draft.add.calls.size == 1 and Draft.add(offsets) returned _ }
 
       Draft.add(offsets)
