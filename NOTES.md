@@ -43,8 +43,8 @@ None.
 - If it stops matching while a range is being printed, that's an error too, but it may only come
   after the wrong bytes have been printed.
 - An existing INDEX is replaced only if it starts as a line index does and isn't the log. That means
-  `LINEIDX1` and then a byte of 0 or 1, or nothing more, so a damaged index can usually be replaced.
-  Even an empty file is left alone, since it may be a log.
+  `LINEIDX1` or `LINEIDX2` and then a byte of 0 or 1, or nothing more, so a damaged index can usually
+  be replaced. Even an empty file is left alone, since it may be a log.
 - INDEX is looked at before the scan and again just before it's replaced, so only a file that
   arrives between that last look and the rename can be lost.
 - The count of lines is printed last. If that fails, it's an error, but the index stays saved.

@@ -5,7 +5,7 @@ import io
 import ./chunks
 import ./layout {
   Header, end_of_lines, field_size, header_size, is_index_of, is_nearly_index_of, magic,
-  trailer_size,
+  old_header_size, old_magic, trailer_size,
 }
 import ./plain
 import ./snapshot { Snapshot }
@@ -20,7 +20,8 @@ pub table Problem | message: Str {
 
 fn starts_as_index(file: io.File) -> Bool {
   if file.stat().kind is not :file { return false }  // Reading a pipe could wait forever.
-  if file.read_exact(0, magic.size) is not some(start) or start != magic.bytes { return false }
+  start = file.read_exact(0, magic.size) else return false
+  if start != magic.bytes and start != old_magic.bytes { return false }
 
   // Text can spell the magic too. In an index that wasn't cut short there, a zero or a one follows.
   file.read_exact(magic.size, 1) is not some(next) or next[0] <= 1
@@ -35,14 +36,16 @@ spec fn is_text(contents: [u8]) -> Bool {
 fn check_replaceable(log: io.File, path: Path) {
   claim every contents: List<u8> {
     if succeeds and io.holds(path.display(), contents) {
-      io.stat(path) returned none or contents.starts_with("LINEIDX1")
+      io.stat(path) returned none
+        or contents.starts_with("LINEIDX1")
+        or contents.starts_with("LINEIDX2")
     }
   }
 
-  // Whatever an index looks like, no text is lost, unless it's the magic and nothing more.
+  // Whatever an index looks like, no text is lost, unless it's a magic and nothing more.
   claim every contents: List<u8> {
     if succeeds and io.holds(path.display(), contents) and is_text(contents) {
-      io.stat(path) returned none or contents == "LINEIDX1"
+      io.stat(path) returned none or contents == "LINEIDX1" or contents == "LINEIDX2"
     }
   }
 
@@ -78,18 +81,24 @@ pub fn SharedWriter.release(edit self) -> Writer { @writer.take() }
 // Saves an index of `log` at `path`, and returns the number of lines. What's added to the log
 // meanwhile is left out. If it fails or is killed, `path` never has part of an index.
 pub fn build(log: io.File, path: Path, chunk_size: chunks.ChunkSize, lone_cr: Bool) -> Int {
-  claim never uses files except [files.read, file_changes.save_by_writer, Writer.add, Writer.sync]
+  claim never uses files except [
+    files.read,
+    file_changes.save_by_writer,
+    Writer.add,
+    Writer.rewrite,
+    Writer.sync,
+  ]
   claim before check_replaceable(file, checked) { file.name == log.name and checked == path }
   claim before file_changes.save_by_writer(saved, is_durable, _) {
     saved == path and is_durable and check_replaceable returned _
   }
 
-  claim before write_index(_, file, header, _) {
-    file.name == log.name and header.lone_cr == lone_cr and Snapshot.of returned header.log
+  claim before write_index(_, file, seen, _, counts_lone_cr) {
+    file.name == log.name and counts_lone_cr == lone_cr and Snapshot.of returned seen
   }
 
   check_replaceable(log, path)
-  header = Header { lone_cr, log: Snapshot.of(log) }
+  seen = Snapshot.of(log)
   var line_count = 0
   file_changes.save_by_writer(path, (edit writer) => {
     claim if succeeds { write_index.calls.size == 1 and write_index returned _ }
@@ -100,7 +109,7 @@ pub fn build(log: io.File, path: Path, chunk_size: chunks.ChunkSize, lone_cr: Bo
         and after Writer.sync returned _ { check_replaceable returned _ }
     }
 
-    line_count = write_index(edit writer, log, header, chunk_size)
+    line_count = write_index(edit writer, log, seen, chunk_size, lone_cr)
     writer.sync()
     check_replaceable(log, path)
   })
@@ -112,34 +121,75 @@ pub fn build(log: io.File, path: Path, chunk_size: chunks.ChunkSize, lone_cr: Bo
 fn write_index(
   edit writer: Writer,
   log: io.File,
-  header: Header,
+  seen: Snapshot,
   chunk_size: chunks.ChunkSize,
+  lone_cr: Bool,
 ) -> Int {
-  claim never uses files except [files.read, write_header, SharedWriter.add, write_trailer]
-  claim write_header.calls.size <= 1
-    and chunks.scan.calls.size <= 1
-    and write_trailer.calls.size <= 1
-
-  // The header comes first, and describes the scan that follows it.
-  claim before chunks.scan(file, origin, size, _, lone_cr, _) {
-    write_header(header: header) returned _
+  claim never uses files except [files.read, leave_room_for_header, write_offsets, Writer.rewrite]
+  claim leave_room_for_header.calls.size <= 1 and write_offsets.calls.size <= 1
+  claim before write_offsets(_, file, origin, scanned, _, counts_lone_cr) {
+    leave_room_for_header returned _
       and file.name == log.name
       and origin == 0
-      and size == header.log.size
-      and lone_cr == header.lone_cr
+      and scanned == seen
+      and counts_lone_cr == lone_cr
   }
 
-  // The index is only finished, and so saved, if the scan was and the log still matched afterward.
-  claim before write_trailer(_) {
+  // The header is filled in last, and describes the scan that it follows.
+  claim before Writer.rewrite(_, at, bytes) {
+    at == 0 and last write_offsets returned header and layout.is_new_header(bytes, header)
+  }
+
+  claim if succeeds {
+    Writer.rewrite returned _ and last write_offsets returned header and result == header.line_count
+  }
+
+  leave_room_for_header(edit writer)
+  header = write_offsets(edit writer, log, 0, seen, chunk_size, lone_cr)
+  writer.rewrite(0, header.encode())
+  header.line_count
+}
+
+fn leave_room_for_header(edit writer: Writer) {
+  claim if succeeds {
+    Writer.add.calls.size == 1 and last Writer.add(_, bytes) returned _ and bytes.size == 128
+  }
+
+  writer.add([u8(0); header_size])
+}
+
+// Adds the offsets of the lines that start from `origin` on, in the log as it was `seen`. Returns
+// the header for an index that ends with them.
+fn write_offsets(
+  edit writer: Writer,
+  log: io.File,
+  origin: Size,
+  seen: Snapshot,
+  chunk_size: chunks.ChunkSize,
+  lone_cr: Bool,
+) -> Header {
+  require origin <= seen.size
+  claim never uses files except [files.read, SharedWriter.add]
+  claim chunks.scan.calls.size <= 1
+  claim before chunks.scan(file, from, size, _, counts_lone_cr, _) {
+    file.name == log.name and from == origin and size == seen.size and counts_lone_cr == lone_cr
+  }
+
+  // There's only a header, and so an index, if the scan finished and the log still matched
+  // afterward.
+  claim if succeeds {
     chunks.scan returned _
-      and after chunks.scan returned _ { Snapshot.check_not_rewritten(header.log) returned _ }
+      and after chunks.scan returned _ { Snapshot.check_not_rewritten(seen) returned _ }
   }
 
-  claim if succeeds { write_trailer returned result }
+  claim if succeeds {
+    result.lone_cr == lone_cr
+      and result.log == seen
+      and result.line_count == (writer.position() - 128) / 8
+  }
 
-  write_header(edit writer, header)
   with Draft = SharedWriter { writer: writer.take() } {
-    chunks.scan(log, 0, header.log.size, chunk_size, header.lone_cr, offsets => {
+    chunks.scan(log, origin, seen.size, chunk_size, lone_cr, offsets => {
       claim if succeeds { Draft.add.calls.size == 1 and Draft.add(offsets) returned _ }
 
       Draft.add(offsets)
@@ -148,48 +198,24 @@ fn write_index(
     writer = Draft.release()
   }
 
-  header.log.check_not_rewritten(log)
-  write_trailer(edit writer)
-}
-
-fn write_header(edit writer: Writer, header: Header) {
-  claim if succeeds {
-    Writer.add.calls.size == 1
-      and last Writer.add(_, bytes) returned _
-      and layout.is_header(bytes, header)
-  }
-
-  writer.add(header.encode())
-}
-
-// Returns the number of lines.
-fn write_trailer(edit writer: Writer) -> Int {
-  claim if succeeds {
-    Writer.add.calls.size == 1
-      and last Writer.add(_, bytes) returned _
-      and layout.is_trailer(bytes, result)
-  }
-
-  claim if succeeds { result == (old writer.position() - 56) / 8 }
-
-  line_count = (writer.position() - header_size) / field_size
-  writer.add(layout.encode_trailer(line_count))
-  line_count
+  seen.check_not_rewritten(log)
+  Header { lone_cr, log: seen, line_count: (writer.position() - header_size) / field_size }
 }
 
 // An index that's open for reading. Only the offsets that are asked for are ever read.
 pub type Index {
   pub readonly file: io.File,
   pub readonly header: Header,
-  pub readonly line_count: Size,
+  pub readonly header_bytes: List<u8>,  // The offsets come straight after these.
   pub readonly log_has_grown: Bool,
 }
 
-// Whether this has the size, the count and the choice of endings that are in the file.
+// Whether this has the size, the count, the choice of endings and the layout that are in the file.
 pub spec fn Index.agrees_with(self, saved: [u8]) -> Bool {
   @header.log.size == layout.indexed_size(saved)
     and @header.lone_cr == layout.counts_lone_cr(saved)
-    and @line_count == layout.line_count_of(saved)
+    and @header.line_count == layout.line_count_of(saved)
+    and @header_bytes.size == layout.offsets_at(saved)
 }
 
 pub fn open(path: Path, log: io.File) -> Index {
@@ -216,16 +242,32 @@ pub fn open(path: Path, log: io.File) -> Index {
   file = io.open(path)
   if not starts_as_index(file) { fail Problem.not_an_index }
 
-  offsets_size = file.size() - header_size - trailer_size
-  if offsets_size < 0 or offsets_size % field_size != 0 { fail Problem.damaged }
-  line_count = offsets_size / field_size
-  trailer = read_part(file, header_size + offsets_size, trailer_size)
-  if trailer != layout.encode_trailer(line_count) { fail Problem.damaged }
-
-  header = layout.decode_header(read_part(file, 0, header_size)) else fail Problem.damaged
+  is_old = read_part(file, 0, old_magic.size) == old_magic.bytes
+  (header, header_bytes) = if is_old { read_old_header(file) } else { read_header(file) }
   change = header.log.change_in(log)
   if change is :rewritten { fail Problem.stale }
-  Index { file, header, line_count, log_has_grown: change is :appended }
+  Index { file, header, header_bytes, log_has_grown: change is :appended }
+}
+
+fn read_header(file: io.File) -> (Header, List<u8>) {
+  bytes = file.read_exact(0, header_size) else fail Problem.damaged
+  header = layout.decode_header(bytes) else fail Problem.damaged
+
+  // Any bytes after the last offset are from an update that hasn't finished.
+  if file.size() < header_size + header.line_count * field_size { fail Problem.damaged }
+  (header, bytes)
+}
+
+fn read_old_header(file: io.File) -> (Header, List<u8>) {
+  offsets_size = file.size() - old_header_size - trailer_size
+  if offsets_size < 0 or offsets_size % field_size != 0 { fail Problem.damaged }
+  line_count = offsets_size / field_size
+  trailer = read_part(file, old_header_size + offsets_size, trailer_size)
+  if trailer != layout.encode_trailer(line_count) { fail Problem.damaged }
+
+  bytes = read_part(file, 0, old_header_size)
+  header = layout.decode_old_header(bytes, line_count) else fail Problem.damaged
+  (header, bytes)
 }
 
 // Reads bytes that the file's size has already shown to be there.
@@ -242,7 +284,7 @@ spec fn Index.reads(self, saved: [u8], log: io.File, text: [u8]) -> Bool {
 
 // Returns where the lines from `first` to `last` start and end in the log. Lines count from 1.
 pub fn Index.locate(self, log: io.File, first: Int, last: Int) -> (Size, Size) {
-  require 1 <= first <= last <= @line_count
+  require 1 <= first <= last <= @header.line_count
   claim never uses files except [files.read]
 
   // The answer is right even if offsets are damaged, unless two in a row are.
@@ -271,7 +313,7 @@ pub fn Index.locate(self, log: io.File, first: Int, last: Int) -> (Size, Size) {
 // Like `offset_after`, but a damaged offset fails instead of picking the wrong bytes. Only the true
 // one both follows a line ending in the log and lies between its two neighbors.
 fn Index.checked_offset_after(self, log: io.File, lines: Size) -> Size {
-  require lines <= @line_count
+  require lines <= @header.line_count
   claim every saved: List<u8> {
     every text: List<u8> {
       if @reads(saved, log, text) and is_nearly_index_of(saved, text) and succeeds {
@@ -288,7 +330,7 @@ fn Index.checked_offset_after(self, log: io.File, lines: Size) -> Size {
 
   if lines == 0 { return 0 }
   offset = @offset_after(lines)
-  if lines == @line_count { return offset }
+  if lines == @header.line_count { return offset }
 
   if not (@offset_after(lines - 1) < offset < @offset_after(lines + 1)) { fail Problem.damaged }
   around = read_part(log, offset - 1, 2)
@@ -298,19 +340,19 @@ fn Index.checked_offset_after(self, log: io.File, lines: Size) -> Size {
 
 // Returns the offset in the log that comes after this many whole lines.
 fn Index.offset_after(self, lines: Size) -> Size {
-  require lines <= @line_count
+  require lines <= @header.line_count
   claim if succeeds { result <= @header.log.size }
-  claim if lines == @line_count { succeeds and result == @header.log.size }
+  claim if lines == @header.line_count { succeeds and result == @header.log.size }
   claim every saved: List<u8> {
-    if io.holds(@file.name, saved) and lines < @line_count {
-      offset = layout.field_at(saved, 56 + 8 * lines)
+    if io.holds(@file.name, saved) and lines < @header.line_count {
+      offset = layout.field_at(saved, @header_bytes.size + 8 * lines)
       fails io.Error
         or if offset < @header.log.size { succeeds and result == offset } else { fails }
     }
   }
 
-  if lines == @line_count { return @header.log.size }
-  offset = read_part(@file, header_size + lines * field_size, field_size).load_le64(0)
+  if lines == @header.line_count { return @header.log.size }
+  offset = read_part(@file, @header_bytes.size + lines * field_size, field_size).load_le64(0)
   if offset >= u64(@header.log.size) { fail Problem.damaged }
   Int(offset)
 }

@@ -1,5 +1,6 @@
 // The index's bytes. README.md gives their layout, for viewers that read it themselves.
 
+import crc
 import system { FileTime }
 import ./fields { encodes }
 import ./plain { is_line_start, starts_between }
@@ -7,49 +8,104 @@ import ./snapshot { Snapshot }
 
 part proofs/layout
 
-pub const magic = "LINEIDX1"
+pub const magic = "LINEIDX2"
+
+// Every field is a little-endian number of this many bytes.
+pub const field_size = 8
+
+// The summary is the part of the header that changes as the log grows. It's there twice, with a
+// checksum, so that one copy can be read while the other is being written.
+const summary_size = 7 * field_size
+const first_summary = 2 * field_size
+const second_summary = first_summary + summary_size
+pub const header_size = second_summary + summary_size
+
+// The old layout is only read. It has one summary, with no checksum, and its count is in a trailer.
+pub const old_magic = "LINEIDX1"
+pub const old_header_size = 7 * field_size
+pub const trailer_size = 2 * field_size
 
 // The count alone wouldn't show that a file was cut short, since an offset can look like one.
 const end_mark = "LINE_END"
 
-// Every field is a little-endian number of this many bytes.
-pub const field_size = 8
-pub const header_size = 7 * field_size
-pub const trailer_size = 2 * field_size
+pub data Header { lone_cr: Bool, log: Snapshot, line_count: Size }
 
-pub data Header { lone_cr: Bool, log: Snapshot }
+// The definitions from here to `counts_lone_cr` restate README.md's tables, and share no constant
+// with the code.
+pub spec fn is_new_header(bytes: [u8], header: Header) -> Bool {
+  bytes.size == 128
+    and bytes[..8] == "LINEIDX2"
+    and field_at(bytes, 8) == Int(header.lone_cr)
+    and is_summary(bytes[16..72], header)
+    and is_summary(bytes[72..], header)
+}
 
-// These three restate README.md's table, and share no constant with the code.
-pub spec fn is_header(bytes: [u8], header: Header) -> Bool {
+pub spec fn is_summary(bytes: [u8], header: Header) -> Bool {
   bytes.size == 56
-    and bytes[..8] == "LINEIDX1"
-    and bytes.load_le64(8) == Int(header.lone_cr)
-    and bytes.load_le64(16) == header.log.size
-    and bytes.load_le64(24) == u64.wrap(header.log.modified.seconds)
-    and bytes.load_le64(32) == u64.wrap(header.log.modified.subsecond_nanos)
-    and bytes.load_le64(40) == u64.wrap(header.log.inode)
-    and bytes.load_le64(48) == header.log.tail_checksum
+    and describes_log(bytes, 0, header.log)
+    and field_at(bytes, 40) == header.line_count
+    and is_intact(bytes, 0)
+}
+
+pub spec fn describes_log(bytes: [u8], at: Int, log: Snapshot) -> Bool {
+  field_at(bytes, at) == log.size
+    and field_at(bytes, at + 8) == u64.wrap(log.modified.seconds)
+    and field_at(bytes, at + 16) == u64.wrap(log.modified.subsecond_nanos)
+    and field_at(bytes, at + 24) == u64.wrap(log.inode)
+    and field_at(bytes, at + 32) == log.tail_checksum
+}
+
+pub spec fn is_intact(bytes: [u8], at: Int) -> Bool {
+  0 <= at <= bytes.size - 56 and field_at(bytes, at + 48) == crc.crc32c_of(0, bytes[at..at + 48])
 }
 
 pub spec fn is_trailer(bytes: [u8], line_count: Int) -> Bool {
   bytes.size == 16 and bytes.load_le64(0) == line_count and bytes[8..] == "LINE_END"
 }
 
-pub spec fn is_whole(saved: [u8], header: Header) -> Bool {
-  saved.size >= 56 + 16
-    and saved.size % 8 == 0
-    and is_header(saved[..56], header)
-    and is_trailer(saved[saved.size - 16..], line_count_of(saved))
+pub spec fn has_old_layout(saved: [u8]) -> Bool { saved.starts_with("LINEIDX1") }
+
+// Where the summary that counts is.
+pub spec fn summary_at(saved: [u8]) -> Int {
+  if has_old_layout(saved) or not is_intact(saved, 72) { return 16 }
+  if is_intact(saved, 16) and field_at(saved, 16) >= field_at(saved, 72) { 16 } else { 72 }
 }
 
-pub spec fn line_count_of(saved: [u8]) -> Int { (saved.size - 56 - 16) / 8 }
+// Whether `saved` begins with this header. The old layout's count isn't there.
+pub spec fn has_header(saved: [u8], header: Header) -> Bool {
+  field_at(saved, 8) == Int(header.lone_cr)
+    and describes_log(saved, summary_at(saved), header.log)
+    and (has_old_layout(saved)
+      or (saved.starts_with("LINEIDX2")
+        and is_intact(saved, summary_at(saved))
+        and line_count_of(saved) == header.line_count))
+}
+
+pub spec fn is_whole(saved: [u8], header: Header) -> Bool {
+  end = offsets_at(saved) + 8 * header.line_count
+  has_header(saved, header)
+    and saved.size >= end
+    and (not has_old_layout(saved) or is_trailer(saved[end..], header.line_count))
+}
+
+pub spec fn offsets_at(saved: [u8]) -> Int {
+  if has_old_layout(saved) { 56 } else { 128 }
+}
+
+pub spec fn line_count_of(saved: [u8]) -> Int {
+  if has_old_layout(saved) {
+    (saved.size - 56 - 16) / 8
+  } else {
+    field_at(saved, summary_at(saved) + 40)
+  }
+}
 
 // The field at `at`, or -1 if the file has none there.
 pub spec fn field_at(saved: [u8], at: Int) -> Int {
   if 0 <= at <= saved.size - 8 { saved.load_le64(at) } else { -1 }
 }
 
-pub spec fn indexed_size(saved: [u8]) -> Int { field_at(saved, 16) }
+pub spec fn indexed_size(saved: [u8]) -> Int { field_at(saved, summary_at(saved)) }
 
 pub spec fn counts_lone_cr(saved: [u8]) -> Bool { field_at(saved, 8) == 1 }
 
@@ -64,7 +120,7 @@ pub spec fn end_of_lines(saved: [u8], text: [u8], lines: Int) -> Int {
 }
 
 pub spec fn has_true_offset(saved: [u8], text: [u8], i: Int) -> Bool {
-  field_at(saved, 56 + 8 * i) == end_of_lines(saved, text, i)
+  field_at(saved, offsets_at(saved) + 8 * i) == end_of_lines(saved, text, i)
 }
 
 // Whether `saved` is an index of `text`, or of a start of it, in which some offsets may be wrong,
@@ -87,28 +143,91 @@ pub spec fn Header.has_real_time(self) -> Bool {
 }
 
 pub fn Header.encode(self) -> List<u8> {
-  claim is_header(result, self)
+  claim is_new_header(result, self)
 
-  var bytes = copy magic.bytes
-  bytes.put_le64(u64(@lone_cr))
+  summary = @encode_summary()
+  concat([magic, u64(@lone_cr).le_bytes(), summary, summary])
+}
+
+fn Header.encode_summary(self) -> List<u8> {
+  claim is_summary(result, self)
+
+  var bytes = List<u8>()
   bytes.put_le64(u64(@log.size))
   bytes.put_le64(u64.wrap(@log.modified.seconds))
   bytes.put_le64(u64.wrap(@log.modified.subsecond_nanos))
   bytes.put_le64(u64.wrap(@log.inode))
   bytes.put_le64(@log.tail_checksum)
+  bytes.put_le64(u64(@line_count))
+  bytes.put_le64(crc.crc32c(0, bytes))
   bytes
+}
+
+// Returns how much of the log the summary at `at` covers, or none if its checksum is wrong.
+fn size_covered(bytes: [u8], at: Size) -> u64? {
+  require at + summary_size <= bytes.size
+  claim if is_intact(bytes, at) {
+    result is some(size) and size == field_at(bytes, at)
+  } else {
+    result is none
+  }
+
+  checksum_at = at + summary_size - field_size
+  if bytes.load_le64(checksum_at) != crc.crc32c(0, bytes[at..checksum_at]) { return none }
+  bytes.load_le64(at)
+}
+
+// Returns where the intact summary that covers more of the log is.
+fn latest_summary(bytes: [u8]) -> Size? {
+  require bytes.size == header_size
+
+  match (size_covered(bytes, first_summary), size_covered(bytes, second_summary)) {
+    (some(first), some(second)) => if first >= second { first_summary } else { second_summary }
+    (some(_), none) => first_summary
+    (none, some(_)) => second_summary
+    (none, none) => none
+  }
 }
 
 pub fn decode_header(bytes: [u8]) -> Header? {
   require bytes.size == header_size
-  claim if result is some(header) and bytes[..8] == magic { is_header(bytes, header) }
+  claim if result is some(header) and bytes.starts_with(magic) { has_header(bytes, header) }
   claim every header: Header {
-    if is_header(bytes, header) and header.has_real_time() { result == header }
+    if bytes.starts_with(magic) and has_header(bytes, header) and header.has_real_time() {
+      result == header
+    }
   }
 
-  numbers = bytes[magic.size..].load_le64s(field => Int.wrap(field))
-  [lone_cr, size, seconds, nanos, inode, checksum] = numbers else panic("a header has six numbers")
-  if lone_cr is not (0 | 1) or nanos is not 0..=999_999_999 { return none }
+  at = try latest_summary(bytes)
+  decode_fields(bytes, at, try Size.of(bytes.load_le64(at + 5 * field_size)))
+}
+
+pub fn decode_old_header(bytes: [u8], line_count: Size) -> Header? {
+  require bytes.size == old_header_size
+  claim if result is some(header) and has_old_layout(bytes) {
+    has_header(bytes, header) and header.line_count == line_count
+  }
+
+  claim every header: Header {
+    if has_old_layout(bytes)
+        and has_header(bytes, header)
+        and header.has_real_time()
+        and header.line_count == line_count {
+      result == header
+    }
+  }
+
+  decode_fields(bytes, first_summary, line_count)
+}
+
+// Reads the fields that the two layouts share, with the summary at `at`.
+fn decode_fields(bytes: [u8], at: Size, line_count: Size) -> Header? {
+  require first_summary <= at <= bytes.size - 5 * field_size
+
+  lone_cr = bytes.load_le64(magic.size)
+  numbers = bytes[at..at + 5 * field_size].load_le64s(field => Int.wrap(field))
+  [size, seconds, nanos, inode, checksum] = numbers else panic("five numbers describe a log")
+  if lone_cr > 1 or nanos is not 0..=999_999_999 { return none }
 
   log = Snapshot {
     size: try Size.of(size),
@@ -117,7 +236,7 @@ pub fn decode_header(bytes: [u8]) -> Header? {
     tail_checksum: try u32.of(checksum),
   }
 
-  Header { lone_cr: lone_cr == 1, log }
+  Header { lone_cr: lone_cr == 1, log, line_count }
 }
 
 pub fn encode_trailer(line_count: Size) -> List<u8> {
@@ -134,9 +253,9 @@ pub proof fn header_reads_back(header: Header) {
 // The parts that `index.build` writes make an index of the log, as the claims about reading one
 // mean that.
 pub proof fn parts_make_an_index(header: Header, offsets: [u8], text: [u8]) {
-  spec saved = header.encode() + offsets + encode_trailer(offsets.size / 8)
+  spec saved = header.encode() + offsets
 
-  require header.log.size <= text.size, offsets.size <= 1 << 56
+  require header.log.size <= text.size, header.line_count == offsets.size / 8
   require encodes(offsets, starts_between(text, 0, header.log.size, header.lone_cr))
 
   claim is_whole(saved, header) and is_index_of(saved, text)

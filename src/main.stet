@@ -103,13 +103,13 @@ fn print_lines(log: io.File, index_path: Path, selection: Selection, lone_cr: Bo
 
   saved = index.open(index_path, log)
   if lone_cr and not saved.counts_lone_cr() { fail Refusal.built_without_lone_cr }
-  if saved.log_has_grown and selection.reaches_end(saved.line_count) {
+  line_count = saved.header.line_count
+  if saved.log_has_grown and selection.reaches_end(line_count) {
     Log.line("lineindex: the log has grown since it was indexed, and what was added is left out")
   }
 
-  range = selection.range_in(saved.line_count) else return
-  last =
-    range.last_within(saved.line_count) else fail Refusal.past_end(range.first, saved.line_count)
+  range = selection.range_in(line_count) else return
+  last = range.last_within(line_count) else fail Refusal.past_end(range.first, line_count)
   (start, end) = saved.locate(log, range.first, last)
   printing.print_bytes(log, start, end)
   saved.header.log.check_not_rewritten(log)

@@ -4,6 +4,7 @@ import server/scenarios {
   CommandResult, check_all_or_nothing, check_concurrent, read_file, read_file_bytes, run_command,
   main_host, start_command, wait, write_file,
 }
+import crc
 import file_details
 import sim
 import system { FileTime }
@@ -22,10 +23,18 @@ fn refused(message: Str) -> CommandResult {
 // Reads "idx" as a viewer would, by the layout in README.md.
 fn saved_offsets() -> List<Int> {
   bytes = read_file_bytes("idx") else panic("no index was saved")
-  expect bytes.starts_with("LINEIDX1") and bytes.ends_with("LINE_END")
-  fields = bytes[56..bytes.size - 8].load_le64s(field => Int(field))
-  expect fields.last() == fields.size - 1
-  copy fields[..fields.size - 1]
+  expect bytes.starts_with("LINEIDX2") and bytes[16..72] == bytes[72..128]
+  expect bytes.load_le64(64) == crc.crc32c(0, bytes[16..64])
+  expect bytes.size == 128 + 8 * Int(bytes.load_le64(56))
+  bytes[128..].load_le64s(field => Int(field))
+}
+
+// Indexes "log", and leaves "idx" as the versions before --update saved it if `is_old` is true.
+fn index_log(is_old: Bool, flags: Str = "") {
+  expect run_command("log idx {flags}").exit_code == 0
+  if not is_old { return }
+  bytes = read_file_bytes("idx") else panic("no index was saved")
+  write_file("idx", concat(["LINEIDX1", bytes[8..56], bytes[128..], bytes[56..64], "LINE_END"]))
 }
 
 test "it saves the offsets, with a lone CR as an ending only on request" with scenarios {
@@ -90,7 +99,7 @@ test "a slip in the operands doesn't destroy the log" with scenarios {
 }
 
 test "a text that starts with an index's magic isn't taken for an index" with scenarios {
-  text = each("LINEIDX1\n", "LINEIDX1 written at 09:00\n".repeat(8))
+  text = each("LINEIDX1\n", "LINEIDX1 written at 09:00\n".repeat(8), "LINEIDX2\n")
   with_log("a\n", () => {
     write_file("notes", text)
     expect run_command("log notes")
@@ -236,10 +245,37 @@ test "printing needs an index" with scenarios {
   })
 }
 
+test "an index in the old layout is printed from, and replaced" with scenarios {
+  with_log("a\rb\r\nc", () => {
+    index_log(is_old: true, "--lone-cr")
+    expect run_command("log idx --lines 2") == printed("b\r\n")
+    expect run_command("log idx --last 9") == printed("a\rb\r\nc")
+    expect run_command("log idx") == printed("2 lines\n")
+    expect saved_offsets() == [0, 5]
+  })
+}
+
+test "either copy of the summary is enough, but an index with neither is damaged" with scenarios {
+  (first, second) = (each(false, true), each(false, true))
+  with_log("a\nb\nc\n", () => {
+    index_log(is_old: false)
+    var bytes = read_file_bytes("idx") else panic("no index was saved")
+    if first { bytes[56] -= 1 }
+    if second { bytes[112] -= 1 }
+    write_file("idx", bytes)
+    expect run_command("log idx --last 1")
+      == if first and second {
+        refused("idx: it's damaged, so index the log again")
+      } else {
+        printed("c\n")
+      }
+  })
+}
+
 test "an index that was cut short is refused" with scenarios {
   // Each of this log's offsets equals the number of offsets before it, and so looks like a count.
   with_log("\n\n\n\n", () => {
-    expect run_command("log idx").exit_code == 0
+    index_log(is_old: each(false, true))
     whole = read_file_bytes("idx") else panic("no index was saved")
     for size in 8..whole.size {
       write_file("idx", whole[..size])
@@ -252,7 +288,7 @@ test "an index that was cut short is refused" with scenarios {
 test "a flipped bit in an index gives the right lines or an error" with scenarios {
   bit = u8(1) << each(0..8)
   with_log("a\nb\nc\n\n\ndd\r\ne\nf\n", () => {
-    expect run_command("log idx").exit_code == 0
+    index_log(is_old: each(false, true))
     whole = read_file_bytes("idx") else panic("no index was saved")
     for at in 0..whole.size {
       var damaged = copy whole

@@ -5,7 +5,7 @@ export LC_ALL=C
 
 # Prints an index's offsets, one on each line.
 offsets() {
-  od -An -v -w8 -t u8 -j 56 -N $(($(wc -c < "$1") - 72)) "$1" | tr -d ' '
+  od -An -v -w8 -t u8 -j 128 "$1" | tr -d ' '
 }
 
 # The offsets are the ones that grep finds, and the chunk size changes no byte of the index.

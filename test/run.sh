@@ -54,6 +54,17 @@ printf x | dd of=log bs=1 seek=$(($(wc -c < log) - 4096)) conv=notrunc 2> /dev/n
 touch -t 202001010000 log
 expect 1 '' "doesn't match" log idx --lines 1
 
+# These are the bytes that a version with the old layout saved for this log, with --lone-cr.
+printf 'one\ntwo\rthree\r\nfour' > old.log
+TZ=UTC touch -t 202001010000 old.log
+base64 -d > old.idx << END
+TElORUlEWDEBAAAAAAAAABMAAAAAAAAAAOELXgAAAAAAAAAAAAAAAAJAmAAAAAAA
+E07orwAAAAAAAAAAAAAAAAQAAAAAAAAACAAAAAAAAAAPAAAAAAAAAAQAAAAAAAAA
+TElORV9FTkQ=
+END
+expect 0 'two\rthree\r\n' '' old.log old.idx --lines 2:3
+expect 0 'four' '' old.log old.idx --last 1
+
 mkfifo pipe
 mkdir folder
 ln -s log link
