@@ -33,7 +33,7 @@ spec fn is_text(contents: [u8]) -> Bool {
 }
 
 // Only an index is ever replaced, so swapping the command's two operands can't destroy a log.
-fn check_replaceable(log: io.File, path: Path) {
+pub fn check_replaceable(log: io.File, path: Path) {
   claim every contents: List<u8> {
     if succeeds and io.holds(path.display(), contents) {
       io.stat(path) returned none
@@ -204,7 +204,7 @@ fn write_offsets(
 
 // An index that's open for reading. Only the offsets that are asked for are ever read.
 pub type Index {
-  pub readonly file: io.File,
+  pub readonly file: read io.File,
   pub readonly header: Header,
   pub readonly header_bytes: List<u8>,  // The offsets come straight after these.
   pub readonly log_has_grown: Bool,
@@ -218,28 +218,27 @@ pub spec fn Index.agrees_with(self, saved: [u8]) -> Bool {
     and @header_bytes.size == layout.offsets_at(saved)
 }
 
-pub fn open(path: Path, log: io.File) -> Index {
+pub fn load(file: io.File, log: io.File) -> Index {
+  from file
+
   claim never uses files except [files.read]
-  claim if succeeds { result.file.name == path.display() }
+  claim if succeeds { result.file.name == file.name }
 
   // Only a whole index is opened, and a whole one is never called damaged.
   claim every saved: List<u8> {
-    if succeeds and io.holds(path.display(), saved) {
+    if succeeds and io.holds(file.name, saved) {
       layout.is_whole(saved, result.header) and result.agrees_with(saved)
     }
   }
 
   claim every saved: List<u8> {
     every header: Header {
-      if io.holds(path.display(), saved)
-          and layout.is_whole(saved, header)
-          and header.has_real_time() {
+      if io.holds(file.name, saved) and layout.is_whole(saved, header) and header.has_real_time() {
         never fails :damaged
       }
     }
   }
 
-  file = io.open(path)
   if not starts_as_index(file) { fail Problem.not_an_index }
 
   is_old = read_part(file, 0, old_magic.size) == old_magic.bytes
@@ -268,6 +267,15 @@ fn read_old_header(file: io.File) -> (Header, List<u8>) {
   bytes = read_part(file, 0, old_header_size)
   header = layout.decode_old_header(bytes, line_count) else fail Problem.damaged
   (header, bytes)
+}
+
+// Whether an index says that a lone CR ends a line, however damaged the rest of it is.
+pub fn chose_lone_cr(file: io.File) -> Bool {
+  claim every saved: List<u8> {
+    if succeeds and io.holds(file.name, saved) { result == (saved.get(8) == 1) }
+  }
+
+  file.read_exact(magic.size, 1) is some(choice) and choice[0] == 1
 }
 
 // Reads bytes that the file's size has already shown to be there.

@@ -10,6 +10,7 @@ import ./layout { end_of_lines }
 import ./printing
 import ./range { LineCount, LineRange, Selection }
 import ./snapshot
+import ./update
 
 // Saving an index is the only way that the program changes any file.
 claim never uses files except [files.read, index.build]
@@ -18,6 +19,7 @@ claim never uses files except [files.read, index.build]
 data Options {
   log: cli.File,
   index: cli.File,
+  update: Bool,            // bring INDEX up to date, scanning only what was added to LOG
   lines: LineRange?,       // print line N, lines FIRST:LAST, or FIRST: to the end
   last: LineCount?,        // print the last N lines
   lone_cr: Bool,           // count a CR with no LF after it as a line ending
@@ -25,7 +27,12 @@ data Options {
 } where lines is none or last is none, "--lines and --last can't be used together"
 
 Options is cli.Cli {
-  log as "LOG", index as "INDEX", lines as "-l --lines RANGE", last as "--last N"
+  log as "LOG",
+  index as "INDEX",
+  update as "-u --update",
+  lines as "-l --lines RANGE",
+  last as "--last N"
+
   chunk_size as "--chunk-size SIZE"
 }
 
@@ -56,14 +63,20 @@ fn Refusal.message(self) -> Text {
   }
 }
 
-fn print_lines(log: io.File, index_path: Path, selection: Selection, lone_cr: Bool) {
+fn print_lines(
+  log: io.File,
+  index_file: io.File,
+  selection: Selection,
+  lone_cr: Bool,
+  warns_of_growth: Bool,
+) {
   claim never uses files except [files.read]
   claim never uses Stdout except [printing.print_bytes]
   claim printing.print_bytes.calls.size <= 1
 
   // It only succeeds without printing if it's asked for the last lines of none.
   claim every bytes: List<u8> {
-    if succeeds and io.holds(index_path.display(), bytes) {
+    if succeeds and io.holds(index_file.name, bytes) {
       printing.print_bytes returned _
         or (selection is :last(_) and layout.line_count_of(bytes) == 0)
     }
@@ -74,7 +87,7 @@ fn print_lines(log: io.File, index_path: Path, selection: Selection, lone_cr: Bo
   claim before printing.print_bytes(file, start, end) {
     file.name == log.name and every bytes: List<u8> {
       every text: List<u8> {
-        if io.holds(index_path.display(), bytes)
+        if io.holds(index_file.name, bytes)
             and io.holds(log.name, text)
             and layout.is_nearly_index_of(bytes, text) {
           line_count = layout.line_count_of(bytes)
@@ -95,16 +108,16 @@ fn print_lines(log: io.File, index_path: Path, selection: Selection, lone_cr: Bo
 
   // A range is refused only if it starts past the last line.
   claim every bytes: List<u8> {
-    if io.holds(index_path.display(), bytes)
+    if io.holds(index_file.name, bytes)
         and (selection is not :range(range) or range.first <= layout.line_count_of(bytes)) {
       never fails :past_end(_, _)
     }
   }
 
-  saved = index.open(index_path, log)
+  saved = index.load(index_file, log)
   if lone_cr and not saved.counts_lone_cr() { fail Refusal.built_without_lone_cr }
   line_count = saved.header.line_count
-  if saved.log_has_grown and selection.reaches_end(line_count) {
+  if warns_of_growth and saved.log_has_grown and selection.reaches_end(line_count) {
     Log.line("lineindex: the log has grown since it was indexed, and what was added is left out")
   }
 
@@ -115,14 +128,24 @@ fn print_lines(log: io.File, index_path: Path, selection: Selection, lone_cr: Bo
   saved.header.log.check_not_rewritten(log)
 }
 
+fn print_count(line_count: Int) { printing.write("{line_count.with_noun("line")}\n") }
+
 fn run(options: Options) {
-  log = snapshot.open_log(options.log.path())
-  if options.selection() is some(selection) {
-    print_lines(log, options.index.path(), selection, options.lone_cr)
+  // Only an update both prints lines and changes a file.
+  claim if not options.update { update.run never called }
+  claim if not options.update and options.selection() is not none { index.build never called }
+
+  (log_path, index_path) = (options.log.path(), options.index.path())
+  chunk_size = options.chunk_size?.bytes else chunks.default_size
+  if options.update {
+    updated = update.run(log_path, index_path, chunk_size, options.lone_cr)
+    selection = options.selection() else return print_count(updated.line_count)
+    print_lines(updated.log, updated.index_file, selection, options.lone_cr, warns_of_growth: false)
+  } else if options.selection() is some(selection) {
+    log = snapshot.open_log(log_path)
+    print_lines(log, io.open(index_path), selection, options.lone_cr, warns_of_growth: true)
   } else {
-    chunk_size = options.chunk_size?.bytes else chunks.default_size
-    line_count = index.build(log, options.index.path(), chunk_size, options.lone_cr)
-    printing.write("{line_count.with_noun("line")}\n")
+    print_count(index.build(snapshot.open_log(log_path), index_path, chunk_size, options.lone_cr))
   }
 }
 

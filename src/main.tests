@@ -392,3 +392,150 @@ test "a log that's only added to is never refused, whenever the append comes" wi
     expect process.stdout() == output
   })
 }
+
+// What an update gives when it has to index the whole log again.
+fn restarted(stdout: Str, reason: Str) -> CommandResult {
+  CommandResult { stdout, stderr: "lineindex: idx: {reason}, so indexing the log from the start\n" }
+}
+
+// Puts a new file at the log's name.
+fn rotate_log(text: Str) {
+  main_host().run_function(() => io.rename("log", "log.1"))
+  write_file("log", text)
+}
+
+fn index_stat() -> io.Stat { main_host().run_function(() => io.open("idx").stat()) }
+
+test "an update keeps up with a log as it grows and is rotated" with scenarios {
+  with_log("one\ntwo\nthr", () => {
+    expect run_command("log idx --update") == printed("3 lines\n")
+    add_to_log("ee\r\nfour\n")
+    expect run_command("log idx --update --last 2") == printed("three\r\nfour\n")
+    expect run_command("log idx --last 9") == printed("one\ntwo\nthree\r\nfour\n")
+    rotate_log("new\n")
+    expect run_command("log idx -u") == restarted("1 line\n", "it doesn't match the log")
+    expect run_command("log idx -u --last 9") == printed("new\n")
+  })
+}
+
+test "an update joins a CR to an LF that comes later, and remembers --lone-cr" with scenarios {
+  with_log("a\rb\r", () => {
+    expect run_command("log idx --update --lone-cr") == printed("2 lines\n")
+    add_to_log("\nc\rd")
+    expect run_command("log idx --update --lines 2:3") == printed("b\r\nc\r")
+  })
+}
+
+test "an update of an empty log has no last lines" with scenarios {
+  with_log("", () => {
+    expect run_command("log idx --update --last 5") == printed("")
+    expect saved_offsets() == []
+  })
+}
+
+test "an update leaves alone what indexing would" with scenarios {
+  text = each("keep me\n", "", "LINEIDX2 is the magic\n")
+  with_log("a\n", () => {
+    write_file("notes", text)
+    expect run_command("log notes --update")
+      == refused("notes: it exists and isn't a line index, so it was left alone")
+    expect read_file("notes") == text
+    expect run_command("log log --update") == refused("log: the index can't be the log itself")
+    expect read_file("log") == "a\n"
+  })
+}
+
+test "an update with a bad command line changes nothing" with scenarios {
+  with_log("a\n", () => {
+    expect run_command("log idx -u {each("--last 0", "--last 1 --lines 1")}").exit_code == 2
+    expect read_file_bytes("idx") is none
+  })
+}
+
+test "an index isn't written if its log is unchanged, and so may be read-only" with scenarios {
+  with_log("a\nb", () => {
+    index_log(is_old: each(false, true))
+    if each(false, true) {
+      main_host().run_function(() => file_details.chmod("idx", 0o444))
+    }
+
+    before = index_stat()
+    wait(1s)
+    expect run_command("log idx -u") == printed("2 lines\n")
+    expect run_command("log idx -u --last 1") == printed("b")
+    expect index_stat() == before
+  })
+}
+
+test "an index in the old layout is updated with no message" with scenarios {
+  with_log("a\rb", () => {
+    index_log(is_old: true, "--lone-cr")
+    add_to_log("\rc")
+    expect run_command("log idx -u") == printed("3 lines\n")
+    expect saved_offsets() == [0, 2, 4]
+  })
+}
+
+test "an update starts again if the log doesn't match, and keeps --lone-cr" with scenarios {
+  with_log("a\rb\n", () => {
+    index_log(is_old: each(false, true), "--lone-cr")
+    text = each("c\rd", "c\rd\n", "c\rdef\n")
+    if each(false, true) { rotate_log(text) } else { write_file("log", text) }
+    expect run_command("log idx -u --last 1") == restarted(text[2..], "it doesn't match the log")
+    expect saved_offsets() == [0, 2]
+  })
+}
+
+test "an update starts again if the index was cut short, and keeps what's left of its choice"
+    with scenarios {
+  with_log("a\rb\n", () => {
+    index_log(is_old: each(false, true), "--lone-cr")
+    whole = read_file_bytes("idx") else panic("no index was saved")
+    for size in 8..whole.size {
+      write_file("idx", whole[..size])
+      count = if size > 8 { "2 lines\n" } else { "1 line\n" }
+      expect run_command("log idx -u") == restarted(count, "it's damaged")
+    }
+  })
+}
+
+test "an update starts again for a --lone-cr that's new" with scenarios {
+  with_log("a\rb\n", () => {
+    index_log(is_old: each(false, true))
+    expect run_command("log idx -u --lone-cr")
+      == restarted("2 lines\n", "it was built without --lone-cr")
+    expect run_command("log idx -u --lone-cr") == printed("2 lines\n")
+  })
+}
+
+test "an update stays saved if its range is refused" with scenarios {
+  with_log("a\n", () => {
+    index_log(is_old: false)
+    add_to_log("b\n")
+    expect run_command("log idx -u --lines 3") == refused("idx: it has 2 lines, so no line 3")
+    expect saved_offsets() == [0, 2]
+  })
+}
+
+test "after any appends and updates, the index is the one that indexing would save" (
+  appends: List<(List<Piece>, u8)>,
+  lone_cr: Bool,
+) with scenarios {
+  flag = if lone_cr { "--lone-cr" } else { "" }
+  with_log("", () => {
+    index_log(is_old: false, flag)
+    var text = ""
+    for (pieces, chunk) in appends {
+      added = pieces.map(piece => piece.text).join("")
+      if not added.is_empty() { add_to_log(added) }
+      text.add(added)
+      lines = split_lines(text, lone_cr)
+      count = 1 + Int(chunk) % 3
+      expect run_command("log idx -u --last {count} --chunk-size {1 + Int(chunk)}")
+        == printed(lines.last_items(count).join(""))
+    }
+
+    expect run_command("log fresh {flag}").exit_code == 0
+    expect read_file_bytes("idx") == read_file_bytes("fresh")
+  })
+}
