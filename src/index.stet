@@ -160,7 +160,7 @@ fn leave_room_for_header(edit writer: Writer) {
 
 // Adds the offsets of the lines that start from `origin` on, in the log as it was `seen`. Returns
 // the header for an index that ends with them.
-fn write_offsets(
+pub fn write_offsets(
   edit writer: Writer,
   log: io.File,
   origin: Size,
@@ -282,6 +282,8 @@ pub fn chose_lone_cr(file: io.File) -> Bool {
 fn read_part(file: io.File, at: Int, size: Int) -> List<u8> {
   file.read_exact(at, size) else fail file.error(:changed)
 }
+
+pub fn Index.has_old_layout(self) -> Bool { @header_bytes.size != header_size }
 
 pub fn Index.counts_lone_cr(self) -> Bool { @header.lone_cr }
 

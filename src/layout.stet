@@ -149,7 +149,7 @@ pub fn Header.encode(self) -> List<u8> {
   concat([magic, u64(@lone_cr).le_bytes(), summary, summary])
 }
 
-fn Header.encode_summary(self) -> List<u8> {
+pub fn Header.encode_summary(self) -> List<u8> {
   claim is_summary(result, self)
 
   var bytes = List<u8>()
@@ -187,6 +187,29 @@ fn latest_summary(bytes: [u8]) -> Size? {
     (none, some(_)) => second_summary
     (none, none) => none
   }
+}
+
+// Returns where the two summaries are, in the order to write them. The one that readers go by comes
+// last, so there's always one that's intact.
+pub fn summaries_in_writing_order(bytes: [u8]) -> (Size, Size) {
+  require bytes.size == header_size
+  claim if not has_old_layout(bytes) { result.1 == summary_at(bytes) }
+  claim result == (16, 72) or result == (72, 16)
+
+  if latest_summary(bytes) == second_summary {
+    (first_summary, second_summary)
+  } else {
+    (second_summary, first_summary)
+  }
+}
+
+// Whether an update has written one summary and not the other. That one may not be on the disk yet.
+pub fn is_half_updated(bytes: [u8]) -> Bool {
+  require bytes.size == header_size
+
+  size_covered(bytes, first_summary) is some(first)
+    and size_covered(bytes, second_summary) is some(second)
+    and first != second
 }
 
 pub fn decode_header(bytes: [u8]) -> Header? {

@@ -12,8 +12,8 @@ import ./range { LineCount, LineRange, Selection }
 import ./snapshot
 import ./update
 
-// Saving an index is the only way that the program changes any file.
-claim never uses files except [files.read, index.build]
+// Saving an index and updating one are the only ways that the program changes any file.
+claim never uses files except [files.read, index.build, update.run]
 
 // Saves in INDEX the offsets at which LOG's lines start, or uses them to print some lines.
 data Options {

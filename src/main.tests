@@ -539,3 +539,69 @@ test "after any appends and updates, the index is the one that indexing would sa
     expect read_file_bytes("idx") == read_file_bytes("fresh")
   })
 }
+
+test "an update of a log that has grown adds to the same file, and doesn't read the old lines"
+    with scenarios {
+  with_log("a\n" + "x".repeat(5000) + "\n", () => {
+    index_log(is_old: false)
+    before = index_stat()
+
+    // This edit is too far back to be noticed, so the offsets show whether it was scanned.
+    main_host().run_function(() => io.open_to_write("log").write_at(0, "\n\n"))
+    add_to_log("b\n")
+    expect run_command("log idx -u") == printed("3 lines\n")
+    expect saved_offsets() == [0, 2, 5003]
+    expect index_stat().is_same_file(before)
+
+    expect run_command("log idx") == printed("4 lines\n")
+  })
+}
+
+test "an update cuts off what an unfinished one left after the offsets" with scenarios {
+  with_log("a\n", () => {
+    index_log(is_old: false)
+    bytes = read_file_bytes("idx") else panic("no index was saved")
+    write_file("idx", concat([bytes, "x".repeat(each(1, 8, 100))]))
+    expect run_command("log idx --last 9") == printed("a\n")
+    add_to_log("b\n")
+    expect run_command("log idx -u") == printed("2 lines\n")
+    expect saved_offsets() == [0, 2]
+  })
+}
+
+// What an update may find.
+type Situation = missing | grown | grown_with_old_layout | rotated
+
+fn set_up(situation: Situation) {
+  if situation is :missing { return }
+  index_log(is_old: situation is :grown_with_old_layout, "--lone-cr")
+  if situation is :rotated { rotate_log("x\ry\n") } else { add_to_log("\nc\rd\n") }
+}
+
+test "whatever fails, an index answers as before an update or as after it" with scenarios {
+  with_log("a\rb\r", () => {
+    set_up(each(Situation.all))
+    check_all_or_nothing("log idx -u", reads: ["log idx --last 9"])
+  })
+}
+
+test "that holds when an update's offsets fill new blocks of the disk, on several cores"
+    with scenarios {
+  with_log("a\n", () => {
+    index_log(is_old: false)
+    add_to_log("\n".repeat(600))
+    check_all_or_nothing("log idx -u --chunk-size 8", reads: [
+      "log idx --last 1",
+      "log idx --lines 550:",
+    ])
+  })
+}
+
+test "that holds when one copy of the summary was already torn" with scenarios {
+  with_log("a\n", () => {
+    index_log(is_old: false)
+    main_host().run_function(() => io.open_to_write("idx").write_at(each(16, 72), "torn"))
+    add_to_log("b\n")
+    check_all_or_nothing("log idx -u", reads: ["log idx --last 9"])
+  })
+}
