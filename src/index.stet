@@ -249,12 +249,20 @@ pub fn load(file: io.File, log: io.File) -> Index {
 }
 
 fn read_header(file: io.File) -> (Header, List<u8>) {
-  bytes = file.read_exact(0, header_size) else fail Problem.damaged
-  header = layout.decode_header(bytes) else fail Problem.damaged
+  var bytes = file.read_exact(0, header_size) else fail Problem.damaged
+  loop {
+    if layout.decode_header(bytes) is some(header) {
+      // Any bytes after the last offset are from an update that hasn't finished. The size is asked
+      // for after the header is read, since an update adds the offsets before it counts them.
+      if file.size() < header_size + header.line_count * field_size { fail Problem.damaged }
+      return (header, bytes)
+    }
 
-  // Any bytes after the last offset are from an update that hasn't finished.
-  if file.size() < header_size + header.line_count * field_size { fail Problem.damaged }
-  (header, bytes)
+    // A read that's held up partway can meet the writes of both summaries. Damage stays as it is.
+    again = read_part(file, 0, header_size)
+    if again == bytes { fail Problem.damaged }
+    bytes = again
+  }
 }
 
 fn read_old_header(file: io.File) -> (Header, List<u8>) {

@@ -605,3 +605,126 @@ test "that holds when one copy of the summary was already torn" with scenarios {
     check_all_or_nothing("log idx -u", reads: ["log idx --last 9"])
   })
 }
+
+test "after a fault, the index can be kept up to date, and that survives a power cut"
+    with scenarios {
+  with_log("a\r", () => {
+    index_log(is_old: false, "--lone-cr")
+    add_to_log("\nb\n".repeat(300))
+    main_host().run_function(() => io.sync("log"))
+    _ = simulate(() => run_command("log idx -u"))
+
+    add_to_log("c\n".repeat(each(1, 600)))
+    main_host().run_function(() => io.sync("log"))
+    outcome = run_command("log idx -u --last 1")
+    expect outcome == printed("c\n")
+
+    main_host().power_loss()
+    expect run_command("log fresh --lone-cr").exit_code == 0
+    expect read_file_bytes("idx") == read_file_bytes("fresh")
+  })
+}
+
+test "an update and any other run at once act as if one ran after the other" with scenarios {
+  (update, other) = (
+    "log idx -u --lone-cr --last 2",
+    each("log idx -u --lone-cr", "log idx --lone-cr", "log idx --last 9"),
+  )
+  with_log("a\rb\r", () => {
+    set_up(each(Situation.all))
+    if each(false, true) {
+      check_concurrent(update, other)
+    } else {
+      check_concurrent(other, update)
+    }
+  })
+}
+
+test "an update that asks for --lone-cr isn't undone by one that starts again" with scenarios {
+  with_log("a\n", () => {
+    index_log(is_old: false)
+    rotate_log("b\rc\n")
+    check_concurrent("log idx -u", "log idx -u --lone-cr")
+  })
+}
+
+// This is more file operations than an update of a short log makes.
+const max_update_operations = 90
+
+// Runs `command`, and `interference` just before one of its file operations, or else after it.
+fn run_with_interference(command: Str, interference: concurrent fn()) -> CommandResult {
+  operation = each(1..=max_update_operations)
+  (process, interfered) = sim.pause_at_file_operation(
+    operation,
+    1m,
+    () => {
+      started = start_command(command)
+      wait(100ms)
+      started
+    },
+    _ => interference(),
+  )
+
+  if operation == max_update_operations { expect interfered is none }
+  exit_code = process.wait_for_exit(1m) else panic("the command didn't end")
+  if interfered is none { interference() }
+  CommandResult { exit_code, stdout: process.stdout(), stderr: process.stderr() }
+}
+
+test "an append at any point of an update brings no error or warning, and isn't lost"
+    with scenarios {
+  with_log("a\n", () => {
+    index_log(is_old: false)
+    add_to_log("b")
+    outcome = run_with_interference("log idx -u --last 1", () => add_to_log("c\nd\n"))
+    expect outcome == printed("b") or outcome == printed("d\n")
+    expect run_command("log idx -u") == printed("3 lines\n")
+    expect saved_offsets() == [0, 2, 5]
+  })
+}
+
+test "a log that's written over at any point of an update never gets the old log's offsets"
+    with scenarios {
+  with_log("a\nb\n", () => {
+    index_log(is_old: false)
+    add_to_log("c\n")
+    outcome = run_with_interference("log idx -u", () => {
+      main_host().run_function(() => io.open_to_write("log").write_at(0, "one\ntwo and more\n"))
+    })
+
+    expect outcome == printed("3 lines\n")
+      or outcome == restarted("2 lines\n", "it doesn't match the log")
+      or outcome == refused("log: it has changed since it was read")
+    expect run_command("log idx -u").stdout == "2 lines\n"
+    expect saved_offsets() == [0, 4]
+  })
+}
+
+test "an update prints the newest line even if an older index takes the name meanwhile"
+    with scenarios {
+  with_log("a\n", () => {
+    index_log(is_old: false)
+    expect run_command("log older").exit_code == 0
+    add_to_log("b\n")
+    outcome = run_with_interference("log idx -u --last 1", () => {
+      main_host().run_function(() => io.rename("older", "idx"))
+    })
+
+    expect outcome == printed("b\n")
+  })
+}
+
+test "a text that takes the index's name at any point of an update is left alone" with scenarios {
+  (name, text) = each(("log", "a\nb\n"), ("notes", "keep me\n"))
+  with_log("a\n", () => {
+    index_log(is_old: false)
+    add_to_log("b\n")
+    write_file("notes", "keep me\n")
+    outcome = run_with_interference("log idx -u", () => {
+      main_host().run_function(() => io.rename(if name == "log" { "log" } else { "notes" }, "idx"))
+    })
+
+    expect outcome == printed("2 lines\n") or (outcome.exit_code, outcome.stdout) == (1, "")
+    expect read_file("idx") == text
+  })
+}

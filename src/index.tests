@@ -1,0 +1,13 @@
+import system { FakeDisk }
+
+with Fs, Disk, FileInfo, FileControl = FakeDisk.new()
+
+test "a read that finds both summaries half written doesn't make an index look damaged" {
+  Fs.files["log"] = copy "a\nb\n".bytes
+  expect build(io.open("log"), "idx", chunks.default_size, lone_cr: false) == 2
+
+  // This read leaves its buffer as it was, with no right checksum in it.
+  Disk.read_at.answer_next(:ok(header_size))
+  (header, _) = read_header(io.open("idx"))
+  expect header.line_count == 2
+}

@@ -1,0 +1,154 @@
+// Brings an index up to date with its log.
+//
+// Offsets are only ever added after those that the summary counts, and are on the disk before a
+// summary counts them. So an index is whole at every moment, and printing needs no lock.
+
+import file_changes
+import io
+import system
+import ./chunks
+import ./index { Index }
+import ./layout { Header, field_size, header_size }
+import ./snapshot { Snapshot }
+
+// The two files stay open, so that lines come from this index even if another run replaces it.
+pub data Updated { log: io.File, index_file: io.File, line_count: Size }
+
+// Why the whole log has to be indexed again.
+table Reason            | message: Str {
+  damaged               | "it's damaged"
+  stale                 | "it doesn't match the log"
+  built_without_lone_cr | "it was built without --lone-cr"
+}
+
+type Finding = usable(Index) | unusable(Reason)
+
+pub fn run(log_path: Path, path: Path, chunk_size: chunks.ChunkSize, lone_cr: Bool) -> Updated {
+  // Building an index doesn't leave it open, and by the time it's opened, either name may stand for
+  // another file. So a round that builds one is followed by another, which seldom has much to do.
+  loop {
+    log = snapshot.open_log(log_path)
+    index.check_replaceable(log, path)
+    file = io.open(path) catch io.Error { reason: :missing, .. } {
+      _ = index.build(log, path, chunk_size, lone_cr)
+      continue
+    }
+
+    line_count = catch_up(file, path, log, chunk_size, lone_cr) else continue
+
+    // The run that built this index may have been killed before its name was on the disk.
+    io.sync_parent(path)
+    return Updated { log, index_file: file, line_count }
+  }
+}
+
+// Returns the number of lines once `file` is up to date, or none if another has taken its place.
+fn catch_up(
+  file: io.File,
+  path: Path,
+  log: io.File,
+  chunk_size: chunks.ChunkSize,
+  lone_cr: Bool,
+) -> Size? {
+  // With nothing to do, an update needs neither the lock nor the right to write.
+  if examine(file, log, lone_cr) is :usable(saved) and is_up_to_date(saved) {
+    return saved.header.line_count
+  }
+
+  // The lock ends when this returns, so a pager that holds the printing up doesn't keep it.
+  writable = try lock_to_write(file, path, log)
+  match examine(file, log, lone_cr) {
+    :usable(saved) if is_up_to_date(saved) => return saved.header.line_count
+    :usable(saved) if not saved.has_old_layout() => return extend(saved, writable, log, chunk_size)
+    :usable(_) => {}
+    :unusable(reason) => report_restart(file, reason)
+  }
+
+  _ = index.build(log, path, chunk_size, lone_cr or index.chose_lone_cr(file))
+  none
+}
+
+// Opens `file` again for writing, and waits until no other update is at work on it. Returns none if
+// it no longer has the name `path`.
+fn lock_to_write(file: io.File, path: Path, log: io.File) -> io.File? {
+  writable = io.open_to_write(path, create: false) catch io.Error { reason: :missing, .. } {
+    return none
+  }
+
+  identity = writable.stat()
+  if not identity.is_same_file(file.stat()) { return none }
+  if identity.is_same_file(log.stat()) { fail index.Problem.is_the_log }
+
+  writable.lock()
+  if identity.is_same_file(try io.stat(path)) { writable } else { none }
+}
+
+fn is_up_to_date(saved: Index) -> Bool {
+  not saved.log_has_grown
+    and (saved.has_old_layout() or not layout.is_half_updated(saved.header_bytes))
+}
+
+// Adds the lines that the log has gained, in place, and returns the number of all the lines.
+//
+// Indexing takes no lock, and may replace the file meanwhile. That does no harm, but would make a
+// sync of `writable` fail. So the syncs go through the handle that reads the same file.
+fn extend(saved: Index, writable: io.File, log: io.File, chunk_size: chunks.ChunkSize) -> Size {
+  require not saved.has_old_layout()
+
+  var header = saved.header
+  if saved.log_has_grown {
+    header = add_offsets(saved.header, writable, log, chunk_size)
+    saved.file.sync()
+  }
+
+  summary = header.encode_summary()
+  (first, second) = layout.summaries_in_writing_order(saved.header_bytes)
+  writable.write_at(first, summary)
+  saved.file.sync()
+  writable.write_at(second, summary)
+  saved.file.sync()
+  header.line_count
+}
+
+// Writes the new lines' offsets after those that `header` counts, and returns the header for them
+// all.
+fn add_offsets(
+  header: Header,
+  writable: io.File,
+  log: io.File,
+  chunk_size: chunks.ChunkSize,
+) -> Header {
+  // The new summary will vouch for the old offsets too, so they have to be for the log that's seen.
+  seen = Snapshot.of(log)
+  header.log.check_not_rewritten(log)
+  if seen.size < header.log.size { fail log.error(:changed) }
+
+  // This first cuts off whatever an earlier update left after the last offset.
+  var extended = header
+  file_changes.write_from(writable, header_size + header.line_count * field_size, (edit writer) => {
+    extended =
+      index.write_offsets(edit writer, log, header.log.size, seen, chunk_size, header.lone_cr)
+  })
+
+  extended
+}
+
+fn examine(file: io.File, log: io.File, lone_cr: Bool) -> Finding {
+  from file
+
+  saved = index.load(file, log) catch index.Problem(problem) {
+    return match problem {
+      :damaged => :unusable(:damaged)
+      :stale => :unusable(:stale)
+      :is_the_log | :would_overwrite | :not_an_index => fail problem
+    }
+  }
+
+  if lone_cr and not saved.counts_lone_cr() { return :unusable(:built_without_lone_cr) }
+  :usable(saved)
+}
+
+fn report_restart(file: io.File, reason: Reason) {
+  message = "{file.name}: {reason.message}, so indexing the log from the start"
+  Log.line("lineindex: {system.unquoted_line(message)}")
+}
