@@ -64,6 +64,7 @@ TElORV9FTkQ=
 END
 expect 0 'two\rthree\r\n' '' old.log old.idx --lines 2:3
 expect 0 'four' '' old.log old.idx --last 1
+expect 0 '4 lines\n' '' old.log old.idx --update
 
 mkfifo pipe
 mkdir folder
@@ -74,7 +75,22 @@ expect 1 '' 'regular file' pipe idx --lines 1
 expect 1 '' 'left alone' log pipe
 expect 1 '' "isn't a line index" log pipe --lines 1
 expect 1 '' 'the log itself' log link
+expect 1 '' 'regular file' pipe idx --update
+expect 1 '' 'left alone' log pipe --update
+expect 1 '' 'left alone' log folder --update
+expect 1 '' 'the log itself' log link --update
 if [ -r /proc/version ]; then expect 1 '' 'regular file' /proc/version idx; fi
+
+# An update goes through a link to an index, as indexing does, even before the index exists.
+ln -s folder/idx idx_link
+expect 0 '10,000 lines\n' '' log idx_link --update
+echo more >> log
+expect 0 'more\n' '' log idx_link --update --last 1
+expect 0 'more\n' '' log folder/idx --last 1
+
+# A log that's rotated by copying and truncating keeps its inode.
+echo new > log
+expect 0 'new\n' 'from the start' log idx_link --update --last 5
 
 # Output that can't be written is a failure like any other.
 if [ -w /dev/full ]; then

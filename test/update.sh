@@ -1,0 +1,95 @@
+#!/bin/sh
+# Updates indexes with the built program, $PROGRAM: large ones, on a disk that fills up, and while
+# other runs use them.
+set -eu
+
+# Fails unless idx has just the bytes that indexing the log afresh gives.
+check_index() {
+  "$PROGRAM" log fresh > /dev/null
+  cmp fresh idx
+}
+
+# Millions of lines are added to one, and scanned on all cores.
+printf 1 > log
+test "$("$PROGRAM" log idx --update)" = '1 line'
+seq 3000000 | tail -c +2 >> log
+test "$("$PROGRAM" log idx --update)" = '3,000,000 lines'
+check_index
+
+# A few more take a few reads and writes, though the log and the index have over 20 MB each. Linux
+# adds a command's counts to its shell's.
+seq 3000001 3000003 >> log
+sh -c '"$PROGRAM" log idx --update --last 2 > out && cat /proc/$$/io > counts 2> /dev/null || :'
+seq 3000002 3000003 | cmp - out
+awk '/^[rw]char/ && $2 > 200000 { print; exit 1 }' counts
+
+# A write that fails partway leaves the index answering as it did.
+seq 3000004 5000000 >> log
+(ulimit -f 60000; "$PROGRAM" log idx --update 2> err || echo $? > code)
+test "$(cat code)" = 1
+test "$("$PROGRAM" log idx --last 1 2> err)" = 3000003
+
+# So does a kill. With chunks of one byte, the scan takes seconds.
+cp -p fresh idx
+"$PROGRAM" log idx --update --chunk-size 1 > out &
+updater=$!
+while [ "$(wc -c < idx)" = "$(wc -c < fresh)" ]; do kill -0 "$updater"; done
+kill -STOP "$updater"
+test "$("$PROGRAM" log idx --last 1 2> err)" = 3000000  # Printing doesn't wait for the update.
+kill -KILL "$updater"
+wait "$updater" 2> err || :
+test "$("$PROGRAM" log idx --last 1 2> err)" = 3000000
+test "$("$PROGRAM" log idx --update)" = '5,000,000 lines'
+check_index
+
+# A pager that's left open holds no update up, even if its own run has updated the index.
+mkfifo pipe
+for flag in '' --update; do
+  echo more >> log
+  "$PROGRAM" log idx $flag --lines 1:900000 > pipe &
+  printer=$!
+  {
+    dd bs=1 count=1 2> /dev/null
+    echo newest >> log
+    test "$(timeout 60 "$PROGRAM" log idx --update --last 1)" = newest
+    cat
+  } < pipe > out
+  wait "$printer"
+  seq 900000 | cmp - out
+done
+
+# This log is mostly a hole. Its CR is the last byte below 4 GiB, and the LF comes later.
+printf 'first\n' > sparse
+truncate -s 4294967295 sparse
+printf '\r' >> sparse
+test "$("$PROGRAM" sparse sparse.idx --update --lone-cr)" = '2 lines'
+printf '\nthird\rlast' >> sparse
+test "$("$PROGRAM" sparse sparse.idx --update --lines 3:)" = "$(printf 'third\rlast')"
+
+# Runs of each kind share one index, and those that update it add to the log first. Each line is its
+# own number, and one writer at a time adds one.
+seq 1000 > log
+"$PROGRAM" log idx > out
+
+add_line() { flock lock sh -c 'n=$(($(tail -n 1 log) + 1)); echo $n >> log; echo $n'; }
+
+update_and_print() {
+  added=$(add_line)
+  test "$("$PROGRAM" log idx --update --lines "$added")" = "$added"
+}
+
+print_range() { test "$("$PROGRAM" log idx --lines 998:999)" = "$(seq 998 999)"; }
+index_afresh() { "$PROGRAM" log idx > /dev/null; }
+
+jobs=
+for job in update_and_print update_and_print update_and_print print_range index_afresh; do
+  (for _ in $(seq 100); do "$job"; done) 2>> complaints &
+  jobs="$jobs $!"
+done
+failed=false
+for job in $jobs; do wait "$job" || failed=true; done
+cat complaints
+test "$failed" = false
+test ! -s complaints
+test "$("$PROGRAM" log idx --update)" = '1,300 lines'
+check_index
