@@ -47,3 +47,25 @@ for job in index_crlf index_lf print_pages print_ten_million pipe_ten_million; d
     done
   done
 done
+
+# These come last, since they add to the log. It's cut back to its size afterward.
+update_unchanged() {
+  for _ in $(seq 1000); do "$1" "$folder/lf.log" "$folder/idx" --update --last 100; done
+}
+
+update_grown() {
+  for _ in $(seq 1000); do
+    printf 'a few\nmore\nlines\n' >> "$folder/lf.log"
+    "$1" "$folder/lf.log" "$folder/idx" --update --last 100
+  done
+}
+
+size=$(wc -c < "$folder/lf.log")
+trap 'truncate -s "$size" "$folder/lf.log"' EXIT
+for job in update_unchanged update_grown; do
+  for program in "$@"; do
+    index_lf "$program" > /dev/null
+    printf '%s, %s: ' "$job" "$program"
+    { time "$job" "$program" > /dev/null; } 2>&1
+  done
+done
