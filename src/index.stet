@@ -249,8 +249,40 @@ pub fn load(file: io.File, log: io.File) -> Index {
 }
 
 fn read_header(file: io.File) -> (Header, List<u8>) {
+  claim every saved: List<u8> {
+    if succeeds and io.holds(file.name, saved) and saved.starts_with("LINEIDX2") {
+      layout.is_whole(saved, result.0) and result.1.size == 128
+    }
+  }
+
+  claim every saved: List<u8> {
+    every header: Header {
+      if io.holds(file.name, saved)
+          and saved.starts_with("LINEIDX2")
+          and layout.is_whole(saved, header)
+          and header.has_real_time() {
+        never fails :damaged
+      }
+    }
+  }
+
   var bytes = file.read_exact(0, header_size) else fail Problem.damaged
   loop {
+    invariant bytes.size == header_size
+    invariant every saved: List<u8> {
+      if io.holds(file.name, saved) { saved.size >= 128 and bytes == saved[..128] }
+    }
+
+    prove every saved: List<u8> {
+      every header: Header {
+        if io.holds(file.name, saved) and saved.starts_with("LINEIDX2") {
+          layout.has_header(bytes, header) == layout.has_header(saved, header)
+        }
+      }
+    } by {
+      layout.header_stands_alone(saved, 128, header)
+    }
+
     if layout.decode_header(bytes) is some(header) {
       // Any bytes after the last offset are from an update that hasn't finished. The size is asked
       // for after the header is read, since an update adds the offsets before it counts them.

@@ -283,3 +283,66 @@ pub proof fn parts_make_an_index(header: Header, offsets: [u8], text: [u8]) {
 
   claim is_whole(saved, header) and is_index_of(saved, text)
 }
+
+// Whether `now` has the same magic, choice of endings and counted offsets as `before`.
+pub spec fn keeps_offsets(before: [u8], now: [u8]) -> Bool {
+  end = 128 + 8 * line_count_of(before)
+  128 <= end <= min(before.size, now.size)
+    and now[..16] == before[..16]
+    and now[128..end] == before[128..end]
+}
+
+// Until an update has finished writing a summary, the index answers as it did, whatever has been
+// added to the log, whatever follows the offsets, and however the spare summary was torn.
+pub proof fn unfinished_update_changes_nothing(
+  before: [u8],
+  now: [u8],
+  header: Header,
+  text: [u8],
+  added: [u8],
+) {
+  spec used = summary_at(before)
+  spec spare = 16 + 72 - used
+
+  require not has_old_layout(before), is_whole(before, header), is_index_of(before, text)
+  require keeps_offsets(before, now), now[used..used + 56] == before[used..used + 56]
+  require now[spare..spare + 56] == before[spare..spare + 56] or not is_intact(now, spare)
+
+  claim is_whole(now, header) and is_index_of(now, text + added)
+
+  plain.starts_outlast_appends(text, added, indexed_size(before), counts_lone_cr(before))
+}
+
+// Once the new offsets and the summary at `at` are written, it's an index of the grown log,
+// wherever the append was cut. The other summary may be an older one, torn, or written too.
+pub proof fn update_makes_an_index(
+  before: [u8],
+  now: [u8],
+  header: Header,
+  at: Int,
+  text: [u8],
+  added: [u8],
+) {
+  spec other = 16 + 72 - at
+  spec end = 128 + 8 * line_count_of(before)
+
+  require before.starts_with("LINEIDX2"),
+    field_at(before, 8) == Int(header.lone_cr),
+    is_index_of(before, text)
+  require keeps_offsets(before, now),
+    indexed_size(before) <= header.log.size <= text.size + added.size
+  require encodes(
+    now[end..],
+    starts_between(text + added, indexed_size(before), header.log.size, header.lone_cr),
+  )
+  require header.line_count == (now.size - 128) / 8
+  require at == 16 or at == 72, is_summary(now[at..at + 56], header)
+  require field_at(now, other) < header.log.size
+    or not is_intact(now, other)
+    or is_summary(now[other..other + 56], header)
+
+  claim is_whole(now, header) and is_index_of(now, text + added)
+
+  plain.starts_outlast_appends(text, added, indexed_size(before), header.lone_cr)
+  plain.starts_join(text + added, 0, indexed_size(before), header.log.size, header.lone_cr)
+}

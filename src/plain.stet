@@ -59,3 +59,11 @@ pub proof fn starts_join(text: [u8], from: Int, cut: Int, to: Int, lone_cr: Bool
   claim starts_between(text, from, cut, lone_cr) + starts_between(text, cut, to, lone_cr)
     == starts_between(text, from, to, lone_cr)
 }
+
+// Adding to a text changes no line start that it had, even if it ended between a CR and an LF.
+pub proof fn starts_outlast_appends(text: [u8], added: [u8], to: Int, lone_cr: Bool) {
+  require to <= text.size
+  claim starts_between(text + added, 0, to, lone_cr) == starts_between(text, 0, to, lone_cr)
+
+  if to > 0 { starts_outlast_appends(text, added, to - 1, lone_cr) }
+}

@@ -24,6 +24,11 @@ table Reason            | message: Str {
 type Finding = usable(Index) | unusable(Reason)
 
 pub fn run(log_path: Path, path: Path, chunk_size: chunks.ChunkSize, lone_cr: Bool) -> Updated {
+  claim never uses files except [files.read, index.build, io.sync_parent, lock_to_write, extend]
+  claim before index.build(_, built, _, counts_lone_cr) {
+    built == path and (counts_lone_cr or not lone_cr)
+  }
+
   // Building an index doesn't leave it open, and by the time it's opened, either name may stand for
   // another file. So a round that builds one is followed by another, which seldom has much to do.
   loop {
@@ -50,6 +55,23 @@ fn catch_up(
   chunk_size: chunks.ChunkSize,
   lone_cr: Bool,
 ) -> Size? {
+  // It only writes in place in its turn, and to an index that it has since found to be behind its
+  // log.
+  claim before extend(saved, _, _, _) {
+    (any lock_to_write returned locked { locked is not none })
+      and after lock_to_write returned _ { index.load returned _ }
+      and saved.file.name == file.name
+      and not is_up_to_date(saved)
+      and (saved.counts_lone_cr() or not lone_cr)
+  }
+
+  // Starting again keeps the index's choice about lone CRs, unless the user asks for them.
+  claim before index.build(_, _, _, counts_lone_cr) {
+    every saved: List<u8> {
+      if io.holds(file.name, saved) { counts_lone_cr == (lone_cr or saved.get(8) == 1) }
+    }
+  }
+
   // With nothing to do, an update needs neither the lock nor the right to write.
   if examine(file, log, lone_cr) is :usable(saved) and is_up_to_date(saved) {
     return saved.header.line_count
@@ -71,6 +93,20 @@ fn catch_up(
 // Opens `file` again for writing, and waits until no other update is at work on it. Returns none if
 // it no longer has the name `path`.
 fn lock_to_write(file: io.File, path: Path, log: io.File) -> io.File? {
+  claim never uses files except [files.read, io.open_to_write, io.File.lock]
+  claim before io.open_to_write(opened, create, _) { opened == path and not create }
+
+  // What may be written to is never the log.
+  claim if succeeds and result is some(locked) {
+    locked.name == path.display()
+      and io.File.lock returned _
+      and any io.File.stat(written) returned written_stat {
+        written.name == locked.name and any io.File.stat(other) returned log_stat {
+          other.name == log.name and not written_stat.is_same_file(log_stat)
+        }
+      }
+  }
+
   writable = io.open_to_write(path, create: false) catch io.Error { reason: :missing, .. } {
     return none
   }
@@ -94,6 +130,36 @@ fn is_up_to_date(saved: Index) -> Bool {
 // sync of `writable` fail. So the syncs go through the handle that reads the same file.
 fn extend(saved: Index, writable: io.File, log: io.File, chunk_size: chunks.ChunkSize) -> Size {
   require not saved.has_old_layout()
+  claim never uses files except [files.read, add_offsets, io.File.write_at, io.File.sync]
+  claim before add_offsets(header, file, _, _) {
+    header == saved.header and file.name == writable.name and not io.File.write_at called
+  }
+
+  // A summary is only written when all that came before it is on the disk.
+  claim before io.File.sync(file) { file.name == saved.file.name }
+  claim before io.File.write_at(_, _, _) {
+    after add_offsets returned _ { io.File.sync returned _ }
+      and after io.File.write_at returned _ { io.File.sync returned _ }
+      and add_offsets never failed
+  }
+
+  // Nothing but the two summaries is written over, and the one that readers go by is the second.
+  claim before io.File.write_at(file, at, bytes) {
+    file.name == writable.name
+      and (at == 16 or at == 72)
+      and (layout.has_old_layout(saved.header_bytes)
+        or (at == layout.summary_at(saved.header_bytes)) == (io.File.write_at.calls.size == 1))
+      and if saved.log_has_grown {
+        last add_offsets returned header and layout.is_summary(bytes, header)
+      } else {
+        layout.is_summary(bytes, saved.header)
+      }
+  }
+
+  claim if succeeds {
+    io.File.write_at.calls.size == 2
+      and after io.File.write_at returned _ { io.File.sync returned _ }
+  }
 
   var header = saved.header
   if saved.log_has_grown {
@@ -118,7 +184,23 @@ fn add_offsets(
   log: io.File,
   chunk_size: chunks.ChunkSize,
 ) -> Header {
+  claim never uses files except [files.read, file_changes.write_from, index.write_offsets]
+
+  // The offsets that are counted stay as they are, and the scan goes on just where theirs ended.
+  claim before file_changes.write_from(file, at, _) {
+    file.name == writable.name and at == 128 + 8 * header.line_count
+  }
+
+  claim before index.write_offsets(_, file, origin, _, _, lone_cr) {
+    file.name == log.name and origin == header.log.size and lone_cr == header.lone_cr
+  }
+
   // The new summary will vouch for the old offsets too, so they have to be for the log that's seen.
+  claim before index.write_offsets(_, _, _, scanned, _, _) {
+    Snapshot.of returned scanned
+      and after Snapshot.of returned _ { Snapshot.check_not_rewritten(header.log) returned _ }
+  }
+
   seen = Snapshot.of(log)
   header.log.check_not_rewritten(log)
   if seen.size < header.log.size { fail log.error(:changed) }

@@ -53,3 +53,17 @@ pub proof fn only_start_between(saved: [u8], text: [u8], lines: Int, at: Int) {
 
   starts_are_consecutive(text, indexed_size(saved), counts_lone_cr(saved))
 }
+
+// What the header says doesn't depend on the bytes after it.
+pub proof fn header_stands_alone(saved: [u8], size: Int, header: Header) {
+  require size == offsets_at(saved), size <= saved.size
+
+  claim has_old_layout(saved[..size]) == has_old_layout(saved)
+  claim summary_at(saved[..size]) == summary_at(saved)
+  claim has_header(saved[..size], header) == has_header(saved, header)
+
+  if not has_old_layout(saved) {
+    prove saved[..size][16..64] == saved[16..64]
+    prove saved[..size][72..120] == saved[72..120]
+  }
+}
