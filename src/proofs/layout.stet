@@ -61,9 +61,4 @@ pub proof fn header_stands_alone(saved: [u8], size: Int, header: Header) {
   claim has_old_layout(saved[..size]) == has_old_layout(saved)
   claim summary_at(saved[..size]) == summary_at(saved)
   claim has_header(saved[..size], header) == has_header(saved, header)
-
-  if not has_old_layout(saved) {
-    prove saved[..size][16..64] == saved[16..64]
-    prove saved[..size][72..120] == saved[72..120]
-  }
 }
