@@ -31,8 +31,7 @@ Options is cli.Cli {
   index as "INDEX",
   update as "-u --update",
   lines as "-l --lines RANGE",
-  last as "--last N"
-
+  last as "--last N",
   chunk_size as "--chunk-size SIZE"
 }
 
