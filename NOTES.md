@@ -21,33 +21,41 @@ None.
 
 ## Other rules
 - A range that runs past the last line stops there. One that starts past it is an error.
-- Without `--update`, printing writes no file, `--lone-cr` is an error if the index was built without
-  it, and `--chunk-size` has no effect on printing.
-- `--last N` follows the rules of `--lines`, but prints nothing for an index of no lines. N is written
-  in digits alone, and may be as large as I like.
+- Without `--update`, printing writes no file, `--lone-cr` is an error if the index was built
+  without it, and `--chunk-size` has no effect on printing.
+- `--last N` follows the rules of `--lines`, but prints nothing for an index of no lines. N is
+  written in digits alone, and may be as large as I like.
 - If the log has only grown, an update reads and writes in proportion to what was added. If it's
-  unchanged, INDEX isn't written. A missing INDEX is built with no message.
+  unchanged, INDEX isn't written, except to finish an update that was cut off between the two copies
+  of the summary.
+- An update builds a missing INDEX with no message, and converts one of the old layout with none.
+- An update in place shows under all of INDEX's hard links. Indexing, or starting again, replaces
+  just the name that was given.
+- An update waits for as long as another is writing to INDEX, and says so on standard error after
+  ten seconds. Indexing doesn't wait, so if it overlaps another scan of the whole log, the last to
+  finish wins, along with its choice about lone CRs.
 - An update starts again, with one line on standard error, if INDEX is damaged, doesn't match the
   log, or was built without a `--lone-cr` that's now given. It keeps the index's choice about lone
   CRs if the ninth byte, which holds that, is still there.
-- An update that prints lines gives no count and no warning about growth, and stays saved even if the
-  range is refused.
+- An update that prints lines gives no count and no warning about growth, and stays saved even if
+  the range is refused.
 - A log matches its index if its last 4,096 indexed bytes are the same, and it either has the same
   size and modification time, or is larger and has the same inode. Updates use the same test.
 - If only a log's time has moved, an append may be under way. The tool waits about half a second
-  for the log to grow, and refuses it if it doesn't.
+  for the log to grow, and refuses it if it doesn't. An update waits twice that, and starts again.
 - What's added to a log during or after indexing is left out, even the rest of an unfinished last
   line. A range that reaches the index's last line then gets a warning on standard error.
-- If the log stops matching while it's being scanned, for indexing or an update, that's an error, and
-  INDEX answers as it did before.
+- If the log stops matching while it's being scanned, for indexing or an update, that's an error,
+  and INDEX answers as it did before.
 - If it stops matching while a range is being printed, that's an error too, but it may only come
   after the wrong bytes have been printed.
 - An existing INDEX is replaced only if it starts as a line index does and isn't the log. That means
-  `LINEIDX1` or `LINEIDX2` and then a byte of 0 or 1, or nothing more, so a damaged index can usually
-  be replaced. Even an empty file is left alone, since it may be a log.
+  `LINEIDX1` or `LINEIDX2` and then a byte of 0 or 1, or nothing more, so a damaged index can
+  usually be replaced. Even an empty file is left alone, since it may be a log.
 - INDEX is looked at before the scan and again just before it's replaced, so only a file that
   arrives between that last look and the rename can be lost.
 - The count of lines is printed last. If that fails, it's an error, but the index stays saved.
-- A run that's killed may leave a hidden file beside INDEX, which the next run removes.
+- A run that's killed may leave a hidden file beside INDEX, which is removed the next time that the
+  whole log is indexed.
 - The log has to be a regular file. Pipes, folders and the files in /proc are refused.
 - In sizes, K, M and G are powers of 1,024. Memory use grows with the chunk size.
