@@ -18,6 +18,11 @@ None.
    INDEX still answers as it did before the update or as it would after, and the next update works.
 9. Updates, indexing and printing may run at once on one INDEX. That never gives wrong lines or
    makes a good index look damaged, and a pager that's left open holds no update up.
+10. On a log that only grows, if I run `--update --finished --lines NEXT:` again and again, and move
+    NEXT on by the lines that I get, I get every byte of every finished line exactly once, and
+    nothing else, wherever the writes to the log were cut.
+11. `--finished` changes only the answer of the run that it's given to. The index that's saved and
+    the lines' numbers are the same with it as without.
 
 ## Other rules
 - A range that runs past the last line stops there. One that starts past it is an error.
@@ -25,6 +30,12 @@ None.
   without it, and `--chunk-size` has no effect on printing.
 - `--last N` follows the rules of `--lines`, but prints nothing for an index of no lines. N is
   written in digits alone, and may be as large as I like.
+- With `--finished`, the count, `--lines` and `--last` go by the finished lines alone, and so does
+  the warning about growth. Leaving an unfinished line out brings no message, but a range that
+  starts past the last finished line is an error that says how many are "finished".
+- A line is finished once the indexed part of the log has its whole ending. So a CR that's the last
+  indexed byte finishes nothing, even with `--lone-cr`, since an LF may follow it. That stays so
+  until the next byte is indexed, even if the log has it already.
 - If the log has only grown, an update reads and writes in proportion to what was added. If it's
   unchanged, INDEX isn't written, except to finish an update that was cut off between the two copies
   of the summary.
@@ -54,7 +65,8 @@ None.
   usually be replaced. Even an empty file is left alone, since it may be a log.
 - INDEX is looked at before the scan and again just before it's replaced, so only a file that
   arrives between that last look and the rename can be lost.
-- The count of lines is printed last. If that fails, it's an error, but the index stays saved.
+- The count of lines is printed last. If that fails, it's an error, but the index stays saved. With
+  `--finished`, it also fails if the log's last indexed bytes have changed by then.
 - A run that's killed may leave a hidden file beside INDEX, which is removed the next time that the
   whole log is indexed.
 - The log has to be a regular file. Pipes, folders and the files in /proc are refused.
