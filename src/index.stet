@@ -78,9 +78,9 @@ pub fn SharedWriter.add(edit self, bytes: [u8]) fails io.Error {
 
 pub fn SharedWriter.release(edit self) -> Writer { @writer.take() }
 
-// Saves an index of `log` at `path`, and returns the number of lines. What's added to the log
-// meanwhile is left out. If it fails or is killed, `path` never has part of an index.
-pub fn build(log: io.File, path: Path, chunk_size: chunks.ChunkSize, lone_cr: Bool) -> Int {
+// Saves an index of `log` at `path`, and returns its header. What's added to the log meanwhile is
+// left out. If it fails or is killed, `path` never has part of an index.
+pub fn build(log: io.File, path: Path, chunk_size: chunks.ChunkSize, lone_cr: Bool) -> Header {
   claim never uses files except [
     files.read,
     file_changes.save_by_writer,
@@ -114,7 +114,7 @@ pub fn build(log: io.File, path: Path, chunk_size: chunks.ChunkSize, lone_cr: Bo
     check_replaceable(log, path)
   })
 
-  line_count
+  Header { lone_cr, log: seen, line_count }
 }
 
 // Returns the number of lines.

@@ -138,13 +138,14 @@ fn run(options: Options) {
   chunk_size = options.chunk_size?.bytes else chunks.default_size
   if options.update {
     updated = update.run(log_path, index_path, chunk_size, options.lone_cr)
-    selection = options.selection() else return print_count(updated.line_count)
+    selection = options.selection() else return print_count(updated.header.line_count)
     print_lines(updated.log, updated.index_file, selection, options.lone_cr, warns_of_growth: false)
   } else if options.selection() is some(selection) {
     log = snapshot.open_log(log_path)
     print_lines(log, io.open(index_path), selection, options.lone_cr, warns_of_growth: true)
   } else {
-    print_count(index.build(snapshot.open_log(log_path), index_path, chunk_size, options.lone_cr))
+    log = snapshot.open_log(log_path)
+    print_count(index.build(log, index_path, chunk_size, options.lone_cr).line_count)
   }
 }
 

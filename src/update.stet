@@ -12,7 +12,7 @@ import ./layout { Header, field_size, header_size }
 import ./snapshot { Snapshot }
 
 // The two files stay open, so that lines come from this index even if another run replaces it.
-pub data Updated { log: io.File, index_file: io.File, line_count: Size }
+pub data Updated { log: io.File, index_file: io.File, header: Header }
 
 // Why the whole log has to be indexed again.
 table Reason            | message: Str {
@@ -39,22 +39,22 @@ pub fn run(log_path: Path, path: Path, chunk_size: chunks.ChunkSize, lone_cr: Bo
       continue
     }
 
-    line_count = catch_up(file, path, log, chunk_size, lone_cr) else continue
+    header = catch_up(file, path, log, chunk_size, lone_cr) else continue
 
     // The run that built this index may have been killed before its name was on the disk.
     io.sync_parent(path)
-    return Updated { log, index_file: file, line_count }
+    return Updated { log, index_file: file, header }
   }
 }
 
-// Returns the number of lines once `file` is up to date, or none if another has taken its place.
+// Returns the header of `file` once it's up to date, or none if another has taken its place.
 fn catch_up(
   file: io.File,
   path: Path,
   log: io.File,
   chunk_size: chunks.ChunkSize,
   lone_cr: Bool,
-) -> Size? {
+) -> Header? {
   // It only writes in place in its turn, and to an index that it has since found to be behind its
   // log.
   claim before extend(saved, _, _, _) {
@@ -73,14 +73,12 @@ fn catch_up(
   }
 
   // With nothing to do, an update needs neither the lock nor the right to write.
-  if examine(file, log, lone_cr) is :usable(saved) and is_up_to_date(saved) {
-    return saved.header.line_count
-  }
+  if examine(file, log, lone_cr) is :usable(saved) and is_up_to_date(saved) { return saved.header }
 
   // The lock ends when this returns, so a pager that holds the printing up doesn't keep it.
   writable = try lock_to_write(file, path, log)
   match examine(file, log, lone_cr) {
-    :usable(saved) if is_up_to_date(saved) => return saved.header.line_count
+    :usable(saved) if is_up_to_date(saved) => return saved.header
     :usable(saved) if not saved.has_old_layout() => return extend(saved, writable, log, chunk_size)
     :usable(_) => {}
     :unusable(reason) => report_restart(file, reason)
@@ -124,11 +122,11 @@ fn is_up_to_date(saved: Index) -> Bool {
     and (saved.has_old_layout() or not layout.is_half_updated(saved.header_bytes))
 }
 
-// Adds the lines that the log has gained, in place, and returns the number of all the lines.
+// Adds the lines that the log has gained, in place, and returns the header for all the lines.
 //
 // Indexing takes no lock, and may replace the file meanwhile. That does no harm, but would make a
 // sync of `writable` fail. So the syncs go through the handle that reads the same file.
-fn extend(saved: Index, writable: io.File, log: io.File, chunk_size: chunks.ChunkSize) -> Size {
+fn extend(saved: Index, writable: io.File, log: io.File, chunk_size: chunks.ChunkSize) -> Header {
   require not saved.has_old_layout()
   claim never uses files except [files.read, add_offsets, io.File.write_at, io.File.sync]
   claim before add_offsets(header, file, _, _) {
@@ -173,7 +171,7 @@ fn extend(saved: Index, writable: io.File, log: io.File, chunk_size: chunks.Chun
   saved.file.sync()
   writable.write_at(second, summary)
   saved.file.sync()
-  header.line_count
+  header
 }
 
 // Writes the new lines' offsets after those that `header` counts, and returns the header for them
