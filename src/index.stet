@@ -202,6 +202,14 @@ pub fn write_offsets(
   Header { lone_cr, log: seen, line_count: (writer.position() - header_size) / field_size }
 }
 
+// Returns how many of the lines that `header` counts are finished. Every line but the last is,
+// since another starts after it. The last needs an LF, as a CR there may be the first half of a CR
+// LF.
+pub fn count_finished(header: Header, log: io.File) -> Size {
+  if header.line_count == 0 { return 0 }
+  if header.log.last_byte(log) == '\n' { header.line_count } else { header.line_count - 1 }
+}
+
 // An index that's open for reading. Only the offsets that are asked for are ever read.
 pub type Index {
   pub readonly file: read io.File,

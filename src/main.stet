@@ -6,7 +6,7 @@ import settings
 import system
 import ./chunks
 import ./index
-import ./layout { end_of_lines }
+import ./layout { Header, end_of_lines }
 import ./printing
 import ./range { LineCount, LineRange, Selection }
 import ./snapshot
@@ -22,6 +22,7 @@ data Options {
   update: Bool,            // bring INDEX up to date, scanning only what was added to LOG
   lines: LineRange?,       // print line N, lines FIRST:LAST, or FIRST: to the end
   last: LineCount?,        // print the last N lines
+  finished: Bool,          // leave out a last line until its whole ending has been written
   lone_cr: Bool,           // count a CR with no LF after it as a line ending
   chunk_size: ByteCount?,  // bytes to read at a time, such as 4096 or 1M (default: 128K)
 } where lines is none or last is none, "--lines and --last can't be used together"
@@ -52,12 +53,26 @@ ByteCount is Shown, FromText {
   }
 }
 
+// The lines that a run's answer goes by.
+table Scope      | noun: Str {
+  all_lines      | "line"
+  finished_lines | "finished line"
+}
+
+fn Scope.line_count(self, header: Header, log: io.File) -> Size {
+  match self {
+    :all_lines => header.line_count
+    :finished_lines => index.count_finished(header, log)
+  }
+}
+
 // The ways that an index in good order can't answer what was asked.
-type Refusal = past_end(first: Int, line_count: Size) | built_without_lone_cr
+type Refusal = past_end(first: Int, line_count: Size, scope: Scope) | built_without_lone_cr
 
 fn Refusal.message(self) -> Text {
   match self {
-    :past_end(first, line_count) => "it has {line_count.with_noun("line")}, so no line {first}"
+    :past_end(first, line_count, scope) =>
+      "it has {line_count.with_noun(scope.noun)}, so no line {first}"
     :built_without_lone_cr => "it was built without --lone-cr, so index the log again"
   }
 }
@@ -66,6 +81,7 @@ fn print_lines(
   log: io.File,
   index_file: io.File,
   selection: Selection,
+  scope: Scope,
   lone_cr: Bool,
   warns_of_growth: Bool,
 ) {
@@ -109,25 +125,27 @@ fn print_lines(
   claim every bytes: List<u8> {
     if io.holds(index_file.name, bytes)
         and (selection is not :range(range) or range.first <= layout.line_count_of(bytes)) {
-      never fails :past_end(_, _)
+      never fails :past_end(_, _, _)
     }
   }
 
   saved = index.load(index_file, log)
   if lone_cr and not saved.counts_lone_cr() { fail Refusal.built_without_lone_cr }
-  line_count = saved.header.line_count
+  line_count = scope.line_count(saved.header, log)
   if warns_of_growth and saved.log_has_grown and selection.reaches_end(line_count) {
     Log.line("lineindex: the log has grown since it was indexed, and what was added is left out")
   }
 
   range = selection.range_in(line_count) else return
-  last = range.last_within(line_count) else fail Refusal.past_end(range.first, line_count)
+  last = range.last_within(line_count) else fail Refusal.past_end(range.first, line_count, scope)
   (start, end) = saved.locate(log, range.first, last)
   printing.print_bytes(log, start, end)
   saved.header.log.check_not_rewritten(log)
 }
 
-fn print_count(line_count: Int) { printing.write("{line_count.with_noun("line")}\n") }
+fn print_count(log: io.File, header: Header, scope: Scope) {
+  printing.write("{scope.line_count(header, log).with_noun("line")}\n")
+}
 
 fn run(options: Options) {
   // Only an update both prints lines and changes a file.
@@ -136,16 +154,24 @@ fn run(options: Options) {
 
   (log_path, index_path) = (options.log.path(), options.index.path())
   chunk_size = options.chunk_size?.bytes else chunks.default_size
+  scope: Scope = if options.finished { :finished_lines } else { :all_lines }
   if options.update {
     updated = update.run(log_path, index_path, chunk_size, options.lone_cr)
-    selection = options.selection() else return print_count(updated.header.line_count)
-    print_lines(updated.log, updated.index_file, selection, options.lone_cr, warns_of_growth: false)
+    selection = options.selection() else return print_count(updated.log, updated.header, scope)
+    print_lines(
+      updated.log,
+      updated.index_file,
+      selection,
+      scope,
+      options.lone_cr,
+      warns_of_growth: false,
+    )
   } else if options.selection() is some(selection) {
     log = snapshot.open_log(log_path)
-    print_lines(log, io.open(index_path), selection, options.lone_cr, warns_of_growth: true)
+    print_lines(log, io.open(index_path), selection, scope, options.lone_cr, warns_of_growth: true)
   } else {
     log = snapshot.open_log(log_path)
-    print_count(index.build(log, index_path, chunk_size, options.lone_cr).line_count)
+    print_count(log, index.build(log, index_path, chunk_size, options.lone_cr), scope)
   }
 }
 

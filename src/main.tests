@@ -20,6 +20,9 @@ fn refused(message: Str) -> CommandResult {
   CommandResult { exit_code: 1, stderr: "lineindex: {message}\n" }
 }
 
+const growth_warning =
+  "lineindex: the log has grown since it was indexed, and what was added is left out\n"
+
 // Reads "idx" as a viewer would, by the layout in README.md.
 fn saved_offsets() -> List<Int> {
   bytes = read_file_bytes("idx") else panic("no index was saved")
@@ -68,6 +71,7 @@ test "the help is printed" with scenarios {
     expect outcome == printed(outcome.stdout)
     expect outcome.stdout.starts_with("usage: lineindex [options] LOG INDEX\n")
     expect outcome.stdout.contains("\n  -l, --lines RANGE ")
+    expect outcome.stdout.contains("\n  --finished ")
   })
 }
 
@@ -160,10 +164,8 @@ test "the last lines are those of the index, with a warning if the log has grown
     expect run_command("log idx").exit_code == 0
     expect run_command("log idx --last 1") == printed(last_line)
     add_to_log("c\n")
-    expect run_command("log idx --last 1") == CommandResult {
-      stdout: last_line,
-      stderr: "lineindex: the log has grown since it was indexed, and what was added is left out\n",
-    }
+    expect run_command("log idx --last 1")
+      == CommandResult { stdout: last_line, stderr: growth_warning }
   })
 }
 
@@ -726,5 +728,84 @@ test "a text that takes the index's name at any point of an update is left alone
 
     expect outcome == printed("2 lines\n") or (outcome.exit_code, outcome.stdout) == (1, "")
     expect read_file("idx") == text
+  })
+}
+
+test "--finished leaves a line out until it has its ending" with scenarios {
+  with_log("one\ntwo\r\nthr", () => {
+    index_log(is_old: each(false, true))
+    expect run_command("log idx --finished --last 1") == printed("two\r\n")
+    expect run_command("log idx --finished --last 9") == printed("one\ntwo\r\n")
+    expect run_command("log idx --finished --lines 2:3") == printed("two\r\n")
+    expect run_command("log idx --finished --lines 3")
+      == refused("idx: it has 2 finished lines, so no line 3")
+    add_to_log("ee\nfour\n")
+    expect run_command("log idx --update --finished --lines 3:") == printed("three\nfour\n")
+  })
+}
+
+test "--finished counts the finished lines, and saves the same index" with scenarios {
+  (text, count) = each(("a\n\nb\n", "3 lines\n"), ("a\nb", "1 line\n"), ("a", "0 lines\n"))
+  with_log(text, () => {
+    expect run_command("log idx --finished {each("", "--update")}") == printed(count)
+    expect run_command("log plain").exit_code == 0
+    expect read_file_bytes("idx") == read_file_bytes("plain")
+  })
+}
+
+test "with no finished lines, there are no last lines, and any range is refused" with scenarios {
+  with_log(each("", "half", "half\r"), () => {
+    index_log(is_old: each(false, true), each("", "--lone-cr"))
+    expect run_command("log idx --finished --last 5") == printed("")
+    expect run_command("log idx --finished --lines 1:")
+      == refused("idx: it has 0 finished lines, so no line 1")
+  })
+}
+
+test "--finished goes by the index's choice about lone CRs" with scenarios {
+  with_log("a\rb\rc", () => {
+    expect run_command("log idx --finished") == printed("0 lines\n")
+    expect run_command("log idx --lone-cr") == printed("3 lines\n")
+    expect run_command("log idx --finished --lines 1:") == printed("a\rb\r")
+    expect run_command("log idx --update --finished") == printed("2 lines\n")
+  })
+}
+
+test "a lone CR finishes a line once the byte after it is indexed" with scenarios {
+  with_log("a\rb\r", () => {
+    expect run_command("log idx --lone-cr") == printed("2 lines\n")
+    expect run_command("log idx --finished --lines 1:") == printed("a\r")
+    (added, second_line) = each(("c", "b\r"), ("\r", "b\r"), ("\n", "b\r\n"))
+    add_to_log(added)
+    expect run_command("log idx --finished --lines 1:")
+      == CommandResult { stdout: "a\r", stderr: growth_warning }
+    expect run_command("log idx --update --finished") == printed("2 lines\n")
+    expect run_command("log idx --finished --lines 1:") == printed("a\r{second_line}")
+  })
+}
+
+test "an ending that isn't indexed doesn't count, and the last finished line brings the warning"
+    with scenarios {
+  with_log("a\nb\nc", () => {
+    index_log(is_old: each(false, true))
+    add_to_log("\n")
+    expect run_command("log idx --finished --lines 1") == printed("a\n")
+    for asked in ["--lines 2", "--lines 2:3", "--lines 2:", "--last 1"] {
+      expect run_command("log idx --finished {asked}")
+        == CommandResult { stdout: "b\n", stderr: growth_warning }
+    }
+
+    expect run_command("log idx --finished --lines 3") == CommandResult {
+      exit_code: 1,
+      stderr: "{growth_warning}lineindex: idx: it has 2 finished lines, so no line 3\n",
+    }
+  })
+}
+
+test "--last warns of growth even if no line is finished" with scenarios {
+  with_log("a", () => {
+    index_log(is_old: false)
+    add_to_log("\n")
+    expect run_command("log idx --finished --last 1") == CommandResult { stderr: growth_warning }
   })
 }

@@ -39,9 +39,19 @@ pub fn Snapshot.of(log: io.File) -> Snapshot {
 }
 
 // Returns none if the log has fewer than `end` bytes.
-fn checksum_before(log: io.File, end: Size) -> u32? {
+fn tail_before(log: io.File, end: Size) -> List<u8>? {
   size = min(end, tail_size)
-  crc.crc32c(0, try log.read_exact(end - size, size))
+  log.read_exact(end - size, size)
+}
+
+fn checksum_before(log: io.File, end: Size) -> u32? { crc.crc32c(0, try tail_before(log, end)) }
+
+// Returns the byte that the log ended with, or none if it was empty. The whole tail is read and
+// checked, so that the byte can't come from a log that has been written over this one.
+pub fn Snapshot.last_byte(self, log: io.File) -> u8? {
+  tail = tail_before(log, @size) else fail log.error(:changed)
+  if crc.crc32c(0, tail) != @tail_checksum { fail log.error(:changed) }
+  tail.last()
 }
 
 pub fn Snapshot.change_in(self, log: io.File) -> Change {
