@@ -809,3 +809,103 @@ test "--last warns of growth even if no line is finished" with scenarios {
     expect run_command("log idx --finished --last 1") == CommandResult { stderr: growth_warning }
   })
 }
+
+// A model that knows nothing about endings: a line is finished if no next byte would change it.
+fn finished_lines(text: Str, lone_cr: Bool) -> List<Text> {
+  var lines = split_lines(text, lone_cr)
+  for next in ["x", "\r", "\n"] {
+    later = split_lines("{text}{next}", lone_cr)
+    if lines != later[..lines.size] { _ = lines.pop() }
+  }
+
+  lines
+}
+
+// What --finished --lines FIRST: gives if these are the finished lines.
+fn finished_from(lines: [Text], first: Int) -> CommandResult {
+  if first <= lines.size { return printed(lines[first - 1..].join("")) }
+  refused("idx: it has {lines.size.with_noun("finished line")}, so no line {first}")
+}
+
+test "a script that follows a log gets each finished line once, wherever the writes are cut" (
+  appends: List<(List<Piece>, u8)>,
+  lone_cr: Bool,
+) with scenarios {
+  flag = if lone_cr { "--lone-cr" } else { "" }
+  with_log("", () => {
+    var text = "", received = "", next = 1
+    for (pieces, chunk) in appends {
+      added = pieces.map(piece => piece.text).join("")
+      if not added.is_empty() { add_to_log(added) }
+      text.add(added)
+      lines = finished_lines(text, lone_cr)
+      outcome =
+        run_command("log idx -u --finished --lines {next}: --chunk-size {1 + Int(chunk)} {flag}")
+      expect outcome == finished_from(lines, next)
+      received.add(outcome.stdout)
+      next += split_lines(outcome.stdout, lone_cr).size
+      expect received == lines.join("")
+    }
+  })
+}
+
+test "--finished matches the model at every cut of a log with each pair of endings" with scenarios {
+  whole = "a\r\rb\r\n\rc\n\n\r\n\r\r\nd"
+  (text, lone_cr) = (whole[..each(0..=whole.size)], each(false, true))
+  lines = finished_lines(text, lone_cr)
+  with_log(text, () => {
+    flag = if lone_cr { "--lone-cr" } else { "" }
+    expect run_command("log idx --finished {flag}") == printed("{lines.size.with_noun("line")}\n")
+    expect run_command("log idx --finished --last 2") == printed(lines.last_items(2).join(""))
+    for first in 1..=lines.size + 1 {
+      expect run_command("log idx --finished --lines {first}:") == finished_from(lines, first)
+    }
+  })
+}
+
+test "an ending that comes at any point of a run never brings out half a line" with scenarios {
+  (command, before, after) = each(
+    ("log idx -u --finished --lines 1:", "a\n", "a\nb\r\n"),
+    ("log idx -u --finished", "1 line\n", "2 lines\n"),
+    ("log idx --finished --lone-cr", "1 line\n", "2 lines\n"),
+  )
+  with_log("a\n", () => {
+    index_log(is_old: false, "--lone-cr")
+    add_to_log("b\r")
+    outcome = run_with_interference(command, () => add_to_log("\nc"))
+    expect outcome == printed(before) or outcome == printed(after)
+    expect run_command(command) == printed(after)
+  })
+}
+
+test "a log that's written over at any point of a run doesn't decide which lines were finished"
+    with scenarios {
+  with_log("a\nb\n", () => {
+    // Where the old log's last LF was, the new one is in the middle of its first line.
+    outcome = run_with_interference("log idx --finished", () => {
+      main_host().run_function(() => io.open_to_write("log").write_at(0, "longer\n\n\n"))
+    })
+
+    // A run that had only taken the size indexes the new log's first four bytes. Mixing the old
+    // log's lines with the new one's last byte would give "1 line".
+    expect outcome == printed("2 lines\n")
+      or outcome == printed("3 lines\n")
+      or (outcome == printed("0 lines\n") and saved_offsets() == [0])
+      or outcome == refused("log: it has changed since it was read")
+  })
+}
+
+test "a flipped bit in an index never brings out an unfinished line" with scenarios {
+  bit = u8(1) << each(0..8)
+  with_log("a\nb\r\nhalf", () => {
+    index_log(is_old: each(false, true))
+    whole = read_file_bytes("idx") else panic("no index was saved")
+    for at in 0..whole.size {
+      var damaged = copy whole
+      damaged[at] ^= bit
+      write_file("idx", damaged)
+      outcome = run_command("log idx --finished --last 1")
+      expect outcome == printed("b\r\n") or (outcome.exit_code, outcome.stdout) == (1, "")
+    }
+  })
+}
