@@ -114,6 +114,11 @@ pub spec fn true_offsets(saved: [u8], text: [u8]) -> List<Int> {
   starts_between(text, 0, indexed_size(saved), counts_lone_cr(saved))
 }
 
+// How many lines are finished in the part of the log that was indexed.
+pub spec fn finished_count_of(saved: [u8], text: [u8]) -> Int {
+  plain.finished_count(text, indexed_size(saved), counts_lone_cr(saved))
+}
+
 // Where the log's first `lines` lines end.
 pub spec fn end_of_lines(saved: [u8], text: [u8], lines: Int) -> Int {
   true_offsets(saved, text).get(lines) else indexed_size(saved)
@@ -345,4 +350,33 @@ pub proof fn update_makes_an_index(
 
   plain.starts_outlast_appends(text, added, indexed_size(before), header.lone_cr)
   plain.starts_join(text + added, 0, indexed_size(before), header.log.size, header.lone_cr)
+}
+
+// A line that has been handed out as finished never gains or loses a byte. In any later index of
+// the growing log, it's still finished and ends where it did, so the next line starts right there.
+pub proof fn finished_lines_are_final(
+  before: [u8],
+  now: [u8],
+  text: [u8],
+  added: [u8],
+  lines: Int,
+) {
+  spec lone_cr = counts_lone_cr(before)
+  spec size = indexed_size(before)
+
+  require is_nearly_index_of(before, text), is_nearly_index_of(now, text + added)
+  require counts_lone_cr(now) == lone_cr, size <= indexed_size(now)
+  require 0 <= lines <= finished_count_of(before, text)
+
+  claim lines <= finished_count_of(now, text + added)
+  claim end_of_lines(now, text + added, lines) == end_of_lines(before, text, lines)
+
+  plain.last_byte_decides(text, size, lone_cr)
+  plain.last_byte_decides(text + added, indexed_size(now), lone_cr)
+  plain.starts_outlast_appends(text, added, size, lone_cr)
+  plain.starts_join(text + added, 0, size, indexed_size(now), lone_cr)
+  if size < indexed_size(now) {
+    plain.starts_join(text + added, size, size + 1, indexed_size(now), lone_cr)
+    plain.last_byte_decides(text + added, size + 1, lone_cr)
+  }
 }

@@ -66,6 +66,26 @@ fn Scope.line_count(self, header: Header, log: io.File) -> Size {
   }
 }
 
+// How many lines are in the scope, if `saved` is an index of `text`.
+spec fn Scope.size_in(self, saved: [u8], text: [u8]) -> Int {
+  match self {
+    :all_lines => layout.line_count_of(saved)
+    :finished_lines => layout.finished_count_of(saved, text)
+  }
+}
+
+// Whether the scope has fewer than `count` lines. Only the finished ones depend on the log.
+spec fn has_fewer_lines(scope: Scope, count: Int, saved: [u8], log: io.File) -> Bool {
+  match scope {
+    :all_lines => layout.line_count_of(saved) < count
+    :finished_lines => every text: List<u8> {
+      if io.holds(log.name, text) and layout.is_nearly_index_of(saved, text) {
+        layout.finished_count_of(saved, text) < count
+      }
+    }
+  }
+}
+
 // The ways that an index in good order can't answer what was asked.
 type Refusal = past_end(first: Int, line_count: Size, scope: Scope) | built_without_lone_cr
 
@@ -91,25 +111,24 @@ fn print_lines(
 
   // It only succeeds without printing if it's asked for the last lines of none.
   claim every bytes: List<u8> {
-    if succeeds and io.holds(index_file.name, bytes) {
-      printing.print_bytes returned _
-        or (selection is :last(_) and layout.line_count_of(bytes) == 0)
+    if succeeds and io.holds(index_file.name, bytes) and not printing.print_bytes returned _ {
+      selection is :last(_) and has_fewer_lines(scope, 1, bytes, log)
     }
   }
 
   // If the two files hold a log and its index, it prints from the start of the range's first line
-  // to the end of its last, or of the log's last.
+  // to the end of its last, or of the last that's in the scope.
   claim before printing.print_bytes(file, start, end) {
     file.name == log.name and every bytes: List<u8> {
       every text: List<u8> {
         if io.holds(index_file.name, bytes)
             and io.holds(log.name, text)
             and layout.is_nearly_index_of(bytes, text) {
-          line_count = layout.line_count_of(bytes)
+          line_count = scope.size_in(bytes, text)
           selection.range_in(line_count) is some(range)
             and range.first <= line_count
             and start == end_of_lines(bytes, text, range.first - 1)
-            and end == end_of_lines(bytes, text, range.last else line_count)
+            and end == end_of_lines(bytes, text, min(range.last else line_count, line_count))
             and (layout.counts_lone_cr(bytes) or not lone_cr)
         }
       }
@@ -124,7 +143,8 @@ fn print_lines(
   // A range is refused only if it starts past the last line.
   claim every bytes: List<u8> {
     if io.holds(index_file.name, bytes)
-        and (selection is not :range(range) or range.first <= layout.line_count_of(bytes)) {
+        and (selection is not :range(range)
+          or not has_fewer_lines(scope, range.first, bytes, log)) {
       never fails :past_end(_, _, _)
     }
   }

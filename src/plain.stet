@@ -22,6 +22,16 @@ pub spec fn starts_between(text: [u8], from: Int, to: Int, lone_cr: Bool) -> Lis
   if is_line_start(text, to - 1, lone_cr) { earlier + [to - 1] } else { earlier }
 }
 
+// How many lines have their whole ending in the first `size` bytes. An LF finishes a line at once.
+// A CR may be half of a CR LF, so it's the byte after it that does.
+pub spec fn finished_count(text: [u8], size: Int, lone_cr: Bool) -> Int {
+  decreases size
+
+  if size <= 0 { return 0 }
+  finishes_line = text.get(size - 1) == '\n' or (lone_cr and text.get(size - 2) == '\r')
+  finished_count(text, size - 1, lone_cr) + Int(finishes_line)
+}
+
 // Whether `byte` is the last of a line ending, given the byte that follows it.
 pub fn ends_line(byte: u8, next: u8, lone_cr: Bool) -> Bool {
   byte == '\n' or (lone_cr and byte == '\r' and next != '\n')
@@ -66,4 +76,17 @@ pub proof fn starts_outlast_appends(text: [u8], added: [u8], to: Int, lone_cr: B
   claim starts_between(text + added, 0, to, lone_cr) == starts_between(text, 0, to, lone_cr)
 
   if to > 0 { starts_outlast_appends(text, added, to - 1, lone_cr) }
+}
+
+// Only the last line can be unfinished, and it's finished just if it ends with an LF.
+pub proof fn last_byte_decides(text: [u8], size: Int, lone_cr: Bool) {
+  spec line_count = starts_between(text, 0, size, lone_cr).size
+
+  require 0 <= size <= text.size
+
+  claim (line_count == 0) == (size == 0)
+  claim finished_count(text, size, lone_cr)
+    == if size == 0 or text[size - 1] == '\n' { line_count } else { line_count - 1 }
+
+  if size > 0 { last_byte_decides(text, size - 1, lone_cr) }
 }
