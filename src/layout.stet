@@ -373,10 +373,11 @@ pub proof fn finished_lines_are_final(
 
   plain.last_byte_decides(text, size, lone_cr)
   plain.last_byte_decides(text + added, indexed_size(now), lone_cr)
+
+  // The later offsets are the earlier ones and then more. After an LF, the next is right at `size`.
   plain.starts_outlast_appends(text, added, size, lone_cr)
   plain.starts_join(text + added, 0, size, indexed_size(now), lone_cr)
   if size < indexed_size(now) {
     plain.starts_join(text + added, size, size + 1, indexed_size(now), lone_cr)
-    plain.last_byte_decides(text + added, size + 1, lone_cr)
   }
 }
