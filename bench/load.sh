@@ -60,9 +60,16 @@ update_grown() {
   done
 }
 
+update_finished() {
+  for _ in $(seq 1000); do
+    printf ' a line\nanother\nand half' >> "$folder/lf.log"
+    "$1" "$folder/lf.log" "$folder/idx" --update --finished --last 100
+  done
+}
+
 size=$(wc -c < "$folder/lf.log")
 trap 'truncate -s "$size" "$folder/lf.log"' EXIT
-for job in update_unchanged update_grown; do
+for job in update_unchanged update_grown update_finished; do
   for program in "$@"; do
     index_lf "$program" > /dev/null
     printf '%s, %s: ' "$job" "$program"
