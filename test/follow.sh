@@ -9,7 +9,8 @@ follow() {
   shift
   until "$is_last"; do
     if [ -e written ]; then is_last=true; fi
-    if "$PROGRAM" log idx --update --finished --lines "$next:" "$@" > "$received.new" 2> "$received.err"; then
+    if "$PROGRAM" log idx --update --finished --lines "$next:" "$@" \
+        > "$received.new" 2> "$received.err"; then
       test ! -s "$received.err"
       test -z "$(tail -c 1 "$received.new")"  # It ends with an LF.
       cat "$received.new" >> "$received"
@@ -43,13 +44,14 @@ for flag in '' --lone-cr; do
   cmp expected second
 done
 
-# An unfinished line isn't read to leave it out. This one has 4 GiB, and is mostly a hole. Linux adds
-# a command's counts to its shell's.
+# An unfinished line isn't read to leave it out. This one has 4 GiB, and is mostly a hole. Linux
+# adds a command's counts to its shell's.
 printf 'first\nsecond\n' > sparse
 truncate -s 4294967296 sparse
 test "$("$PROGRAM" sparse sparse.idx --finished)" = '2 lines'
 printf more >> sparse
-sh -c '"$PROGRAM" sparse sparse.idx --update --finished --last 1 > out && cat /proc/$$/io > counts 2> /dev/null || :'
+sh -c '"$PROGRAM" sparse sparse.idx --update --finished --last 1 > out &&
+  cat /proc/$$/io > counts 2> /dev/null || :'
 test "$(cat out)" = second
 awk '/^[rw]char/ && $2 > 200000 { print; exit 1 }' counts
 echo >> sparse
