@@ -72,3 +72,101 @@ Power cuts and file permissions weren't tried.
 In a scratch copy, `stet prove` still passed with four slips made at once: `--finished` turned
 around, the log's size halved, growth taken for no change, and the update's lock made a shared one.
 So README.md now says that those jobs are only tested.
+
+## 2027-01-07, second review, of 99b171f
+The code is as it was for the review above, whose bugs are still open. This one looked where that
+didn't, and found three more. Each needs unusual conditions, and none is in the scan or in
+`--finished` itself. Everything below was seen with the built tool, on Linux with ext4.
+
+### Bugs
+**1. A file that's indexed while one long write is filling it gives wrong lines from then on, with
+exit code 0.** The file was given its size first, as a dump may be. It's akin to bug 1 above, but
+needs no memory map.
+
+    import os, subprocess
+    f = os.open('dump', os.O_RDWR | os.O_CREAT); os.ftruncate(f, 1 << 30)
+    data = b''.join(b'%099d\n' % n for n in range(1, 5000001))
+    run = subprocess.Popen('sleep 0.02; lineindex dump idx', shell=True)
+    os.write(f, data); os.close(f); run.wait()
+
+These were run after that script had ended. They were wrong in five tries of five, though the
+numbers vary:
+
+| `lineindex dump idx` with | Right answer | What it did |
+|-|-|-|
+| `--update --finished --last 1` | Line 5000000, or an error | Printed line 1111490, with no message, and exited with 0 |
+| `--update --lines 4000000` | Line 4000000 | Said `it has 1,042,637 lines, so no line 4000000` |
+
+The indexing reported no error either, and indexing afresh gives line 5000000. Rule 5 of NOTES.md
+promises the right lines or an error, except for the edits that README.md lists, and this isn't one:
+the file didn't grow, and nobody put its time back.
+
+**2. `--update` can start again over and over, for minutes, if the log's time keeps moving and its
+size doesn't.** Here strace stands in for a slow disk, by adding 20 ms to each sync.
+
+    seq 100 > log
+    timeout 185 sh -c 'while sleep 0.05; do touch log; done' &
+    timeout 180 strace --seccomp-bpf -f -o /dev/null -e trace=fsync \
+      -e inject=fsync:delay_enter=20ms lineindex log idx --update
+
+It should print `100 lines`, or fail, within a second or two. NOTES.md says that an update starts
+again "with one line on standard error", and the same command without `--update` prints `100 lines`.
+In four tries of four it printed `it doesn't match the log, so indexing the log from the start` 165
+times, and was still going when it was stopped after three minutes.
+
+A logger that's filling a file of fixed size does the same to it. On this machine's own fast disk,
+with no strace and `while :; do touch log; done`, it started again 2 to 11 times, and then failed.
+
+**3. After a rotation, a pager or a paused terminal can hold up every other update.** Here `head`
+fills the pipe, and `sleep` stands in for the pager.
+
+    seq 100 > log; lineindex log idx; seq 3 > log
+    { head -c 65536 /dev/zero; lineindex log idx --update; } 2>&1 | sleep 60 &
+    sleep 1; time lineindex log idx --update --last 1
+
+The last command should print `3` within milliseconds, since rule 9 of NOTES.md says that "a pager
+that's left open holds no update up". It took 59 seconds, until the pager had gone. Running the
+first update on a terminal that was paused with Ctrl-S held it up too. If the log has grown and
+wasn't rotated, it takes 4 ms.
+
+### Gaps, for the owner to decide
+Each of these follows from something that README.md or NOTES.md says, but could hurt a user.
+- **One other run can make a follower repeat or lose lines, on a log that only grows.** The index
+  holds the choice about lone CRs, so changing it renumbers the lines, and the follower isn't told.
+  Rule 10 of NOTES.md and the ticket's first "must hold" make no exception for that.
+  - Follow `one\n10%\r50%\r100%\nthree\n`, so that NEXT is 4. Someone runs `--update --lone-cr`, and
+    `four\n` is added. The follower gets `100%\nthree\nfour\n`: part of a line, and a repeat.
+  - Index `a\rb\rc\nd\n` with `--lone-cr`, and follow it by the remembered choice, so that NEXT is
+    5. Someone indexes it with no options, and `e\nf\ng\n` is added. The follower gets only `g\n`.
+- **A log that was copied with its time is accepted, and then refused at its first append,** even
+  after an `--update`. Index `seq 1000000`, copy both files with `cp -p`, and append to the copy
+  while `--update --finished --lines 1:` prints it to a slow reader. All the lines come out, and
+  then it exits with 1 and `it has changed since it was read`. The next update scans the whole log.
+- **An index whose first sector is lost is never rebuilt.** README.md supposes that a cut-off write
+  harms no other bytes, and every update in place writes to that sector. With its 512 bytes zeroed,
+  both indexing and `--update` say `it exists and isn't a line index`, until someone deletes it.
+- **A private log gets an index that everyone can read.** With the usual umask, a log of mode 600
+  got one of mode 644. That shows each line's length and a checksum, which was enough to work out a
+  log that held just `pin=4821`. Being able to read INDEX is also enough to hold up its updates,
+  with `flock -s`.
+- **The message for a wait of ten seconds is confusing.** It speaks of unlocking and of WASI, and
+  says to remove a file that ends in `.saving~`, as the draft of a run that's still indexing does.
+
+### What else was tried, with no fault found
+- Power cuts, by replaying the traced writes of two small updates in a row, with each unsynced write
+  lost, torn or garbled. All 2,132 indexes answered as before or as after, and then updated rightly.
+  No real power cut was tried.
+- About 1,500 runs with a system call made to fail, or a kill at one, while indexing, updating or
+  starting again. None hung, printed a wrong byte, or harmed the log or the index. Two trifles: a
+  few failures leave the hidden file until the next indexing, and a refusal of the very first memory
+  exits with 101, where README.md says 102.
+- Indexes saved by builds of four earlier commits, in both layouts, with `--finished` checked
+  against a model. Without the flag, 4,200 runs gave the same output, exit code and index as the
+  build from before the ticket.
+- Unreadable and read-only logs, indexes and folders, a sticky folder, and odd umasks. Indexing
+  again keeps INDEX's mode and owner.
+- A sync that took five minutes, a read and a write that took two, and a pager left for eleven.
+- Output to a socket, a terminal and a shared file, and 300 readers that left partway.
+- One to three cores, few file descriptors, tmpfs, and a 4 GB log that wasn't in the page cache.
+- Files named through /dev/stdin, /dev/fd, chains of links or `..`, a deleted log that's still open,
+  a deleted working folder, names such as `*` and `$1`, and odd spellings of the options.
