@@ -1,0 +1,46 @@
+#!/bin/sh
+# Runs README.md's loop for following a log, just as it's shown there, with the built program,
+# $PROGRAM.
+set -eu
+
+sed -n '/^    next=1$/,/^    done$/s/^    //p' "$(dirname "$0")/../README.md" > loop
+test -s loop
+
+# This stands in for the loop's `sleep`. It runs the next line of the file `steps`, and ends the
+# loop when there are none left.
+mkdir bin
+cat > bin/sleep << 'END'
+#!/bin/sh
+step=$(head -n 1 steps)
+sed -i 1d steps
+test -n "$step" && sh -ec "$step" > /dev/null 2>&1
+END
+chmod +x bin/sleep
+
+# expect CODE OUTPUT MESSAGE STEP... runs the loop, with one STEP before each round. OUTPUT is a
+# printf format for all that it prints, and MESSAGE is part of its standard error, or '' for none.
+expect() {
+  expected_code=$1 message=$3
+  printf "$2" > expected
+  shift 3
+  printf '%s\n' "$@" > steps
+  rm -rf tmp
+  mkdir tmp
+  ln -s "$PROGRAM" tmp/lineindex
+  code=0
+  PATH="$PWD/bin:$PATH" sh loop > out 2> err || code=$?
+  if [ "$code" = "$expected_code" ] && cmp -s expected out; then
+    if [ -z "$message" ] && [ ! -s err ] && [ ! -s steps ]; then return; fi
+    if [ -n "$message" ] && grep -qF -- "$message" err; then return; fi
+  fi
+  printf '%s; ' "$@"
+  echo "exited with $code, and printed: $(cat out err)"
+  exit 1
+}
+
+expect 0 'one\ntwo\nthree\n' '' ': > tmp/app.log' 'printf "one\ntw" >> tmp/app.log' : \
+  'printf "o\nthree\nfo" >> tmp/app.log' :
+expect 1 '1\n' 'no such file' 'seq 1 > tmp/app.log' 'rm tmp/app.log'
+
+expect 1 '1\n2\n3\n' 'from the start' 'seq 3 > tmp/app.log' \
+  'mv tmp/app.log tmp/app.log.1; seq 11 15 > tmp/app.log'
