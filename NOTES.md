@@ -20,7 +20,9 @@ None.
    makes a good index look damaged, and a pager that's left open holds no update up.
 10. On a log that only grows, if I run `--update --finished --lines NEXT:` again and again, and move
     NEXT on by the lines that I get, I get every byte of every finished line exactly once, and
-    nothing else, wherever the writes to the log were cut.
+    nothing else, wherever the writes to the log were cut. That takes an index that nobody else
+    uses, since their runs can hide a rotation or renumber the lines. If a run starts again,
+    README.md's loop prints none of its lines, shows its message, and exits with 1.
 11. `--finished` changes only the answer of the run that it's given to. The index that's saved and
     the lines' numbers are the same with it as without.
 

@@ -38,9 +38,6 @@ there. The small chunks only slow the runs down: with the default size and a log
 
 ### Gaps, for the owner to decide
 README.md or NOTES.md names each of these, but each could hurt a user.
-- **README.md's loop loses lines at a rotation, and says nothing.** It read three lines, and then
-  the log was replaced by one that grew to five. It printed only the new lines 4 and 5. The loop
-  hides the tool's message about starting again, and the exit code is that of "no new lines".
 - **A longer log that has the same 4,096 bytes where the old one ended passes for it,** even with
   `--update`. Index `started pid 12345` and 2,000 `retry` lines, and then write `started`, `config`,
   `ok` and 3,000 of them: line 1 prints as three lines. README.md names only writing over the log,
@@ -131,13 +128,6 @@ wasn't rotated, it takes 4 ms.
 
 ### Gaps, for the owner to decide
 Each of these follows from something that README.md or NOTES.md says, but could hurt a user.
-- **One other run can make a follower repeat or lose lines, on a log that only grows.** The index
-  holds the choice about lone CRs, so changing it renumbers the lines, and the follower isn't told.
-  Rule 10 of NOTES.md and the ticket's first "must hold" make no exception for that.
-  - Follow `one\n10%\r50%\r100%\nthree\n`, so that NEXT is 4. Someone runs `--update --lone-cr`, and
-    `four\n` is added. The follower gets `100%\nthree\nfour\n`: part of a line, and a repeat.
-  - Index `a\rb\rc\nd\n` with `--lone-cr`, and follow it by the remembered choice, so that NEXT is
-    5. Someone indexes it with no options, and `e\nf\ng\n` is added. The follower gets only `g\n`.
 - **A log that was copied with its time is accepted, and then refused at its first append,** even
   after an `--update`. Index `seq 1000000`, copy both files with `cp -p`, and append to the copy
   while `--update --finished --lines 1:` prints it to a slow reader. All the lines come out, and

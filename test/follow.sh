@@ -2,8 +2,8 @@
 # Follows a log with the built program, $PROGRAM, while it's written in pieces that cut its lines.
 set -eu
 
-# Adds the log's finished lines to the file $1, as README.md's example does, until the writer is
-# done. Any other arguments are passed on.
+# Adds the log's finished lines to the file $1, as fast as they come, until the writer is done. Any
+# other arguments are passed on.
 follow() {
   received=$1 next=1 is_last=false
   shift
