@@ -909,3 +909,19 @@ test "a flipped bit in an index never brings out an unfinished line" with scenar
     }
   })
 }
+
+fn set_mode(path: Path, mode: Int) {
+  main_host().run_function(() => file_details.chmod(path, mode))
+}
+
+fn mode_of(path: Path) -> Int? {
+  main_host().run_function(() => file_details.metadata(path, follow: true)?.mode)
+}
+
+test "a private log gets a private index" with scenarios {
+  with_log("pin=4821\n", () => {
+    set_mode("log", 0o600)
+    expect run_command("log idx {each("", "--update")}") == printed("1 line\n")
+    expect mode_of("idx") == 0o600
+  })
+}
