@@ -25,6 +25,8 @@ None.
     README.md's loop prints none of its lines, shows its message, and exits with 1.
 11. `--finished` changes only the answer of the run that it's given to. The index that's saved and
     the lines' numbers are the same with it as without.
+12. If the log's mode doesn't let everyone read it, a new INDEX gets mode 600, less the umask, and
+    its hidden draft is never more open than that. An existing INDEX keeps its mode.
 
 ## Other rules
 - A range that runs past the last line stops there. One that starts past it is an error.
@@ -71,5 +73,7 @@ None.
   `--finished`, it also fails if the log's last indexed bytes have changed by then.
 - A run that's killed may leave a hidden file beside INDEX, which is removed the next time that the
   whole log is indexed.
+- Everyone can read a log only if its owner, its group and others all may, so mode 604 is private.
+  Only the mode counts, and not the log's ACL or the folders above it.
 - The log has to be a regular file. Pipes, folders and the files in /proc are refused.
 - In sizes, K, M and G are powers of 1,024. Memory use grows with the chunk size.

@@ -135,10 +135,7 @@ Each of these follows from something that README.md or NOTES.md says, but could 
 - **An index whose first sector is lost is never rebuilt.** README.md supposes that a cut-off write
   harms no other bytes, and every update in place writes to that sector. With its 512 bytes zeroed,
   both indexing and `--update` say `it exists and isn't a line index`, until someone deletes it.
-- **A private log gets an index that everyone can read.** With the usual umask, a log of mode 600
-  got one of mode 644. That shows each line's length and a checksum, which was enough to work out a
-  log that held just `pin=4821`. Being able to read INDEX is also enough to hold up its updates,
-  with `flock -s`.
+- **Being able to read INDEX is enough to hold up its updates,** with `flock -s`.
 - **The message for a wait of ten seconds is confusing.** It speaks of unlocking and of WASI, and
   says to remove a file that ends in `.saving~`, as the draft of a run that's still indexing does.
 

@@ -1,8 +1,10 @@
 // Saves an index file, and looks lines up in one.
 
 import file_changes { Writer }
+import file_details
 import io
 import ./chunks
+import ./draft
 import ./layout {
   Header, end_of_lines, field_size, header_size, is_index_of, is_nearly_index_of, magic,
   old_header_size, old_magic, trailer_size,
@@ -81,16 +83,10 @@ pub fn SharedWriter.release(edit self) -> Writer { @writer.take() }
 // Saves an index of `log` at `path`, and returns its header. What's added to the log meanwhile is
 // left out. If it fails or is killed, `path` never has part of an index.
 pub fn build(log: io.File, path: Path, chunk_size: chunks.ChunkSize, lone_cr: Bool) -> Header {
-  claim never uses files except [
-    files.read,
-    file_changes.save_by_writer,
-    Writer.add,
-    Writer.rewrite,
-    Writer.sync,
-  ]
+  claim never uses files except [files.read, draft.save, Writer.add, Writer.rewrite, Writer.sync]
   claim before check_replaceable(file, checked) { file.name == log.name and checked == path }
-  claim before file_changes.save_by_writer(saved, is_durable, _) {
-    saved == path and is_durable and check_replaceable returned _
+  claim before draft.save(saved, mode, _) {
+    saved == path and check_replaceable returned _ and new_index_mode returned mode
   }
 
   claim before write_index(_, file, seen, _, counts_lone_cr) {
@@ -100,7 +96,7 @@ pub fn build(log: io.File, path: Path, chunk_size: chunks.ChunkSize, lone_cr: Bo
   check_replaceable(log, path)
   seen = Snapshot.of(log)
   var line_count = 0
-  file_changes.save_by_writer(path, (edit writer) => {
+  draft.save(path, new_index_mode(log), (edit writer) => {
     claim if succeeds { write_index.calls.size == 1 and write_index returned _ }
 
     // Another file can take the name during any slow step, so the last look comes after them all.
@@ -115,6 +111,11 @@ pub fn build(log: io.File, path: Path, chunk_size: chunks.ChunkSize, lone_cr: Bo
   })
 
   Header { lone_cr, log: seen, line_count }
+}
+
+// An index gives away the length of each line, so it's private unless everyone can read the log.
+fn new_index_mode(log: io.File) -> Int? {
+  if file_details.metadata_of(log).mode & 0o444 == 0o444 { none } else { 0o600 }
 }
 
 // Returns the number of lines.

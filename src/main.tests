@@ -970,3 +970,13 @@ test "at no point of a run can anyone else open a file that it makes for a priva
     expect outcome.stdout == "1 line\n"
   })
 }
+
+test "an index isn't saved at a path that only a folder could have" with scenarios {
+  path = each("idx/", "idx/.", "link")
+  with_log("a\n", () => {
+    main_host().run_function(() => file_details.make_symlink("idx/", "link"))
+    outcome = run_command("log {path}")
+    expect (outcome.exit_code, outcome.stdout) == (1, "")
+    expect read_file_bytes("idx") is none
+  })
+}
