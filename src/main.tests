@@ -980,3 +980,34 @@ test "an index isn't saved at a path that only a folder could have" with scenari
     expect read_file_bytes("idx") is none
   })
 }
+
+const log_has_changed = "lineindex: log: it has changed since it was read\n"
+
+// Expects `answer`, or else to be told that the log has changed, after one restart at most.
+fn expect_answer_or_change(outcome: CommandResult, answer: Str) {
+  rest = outcome.stderr.trim_prefix(restarted("", "it doesn't match the log").stderr)
+  if outcome.exit_code == 0 {
+    expect (outcome.stdout, rest) == (answer, "")
+  } else {
+    expect (outcome.exit_code, rest) == (1, log_has_changed)
+  }
+}
+
+test "an update on a slow disk ends within seconds, though the log's time keeps moving"
+    with scenarios {
+  with_log("a\n".repeat(100), () => {
+    scenarios.set_disk_fault(:slow(20ms))
+    process = start_command("log idx --update")
+    for _ in 0..100 {
+      wait(50ms)
+      touch_log()
+    }
+
+    expect process.stderr().count("from the start") <= 1
+    exit_code = process.exit_code() else panic("it's still going after five seconds")
+    expect_answer_or_change(
+      CommandResult { exit_code, stdout: process.stdout(), stderr: process.stderr() },
+      "100 lines\n",
+    )
+  })
+}
