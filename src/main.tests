@@ -1011,3 +1011,35 @@ test "an update on a slow disk ends within seconds, though the log's time keeps 
     )
   })
 }
+
+test "whenever the log's time moves, an update answers or says so, and starts again once at most"
+    with scenarios {
+  (situation, last_line) = each(
+    (Situation.missing, "b\r"),
+    (Situation.grown, "d\n"),
+    (Situation.grown_with_old_layout, "d\n"),
+    (Situation.rotated, "y\n"),
+  )
+  with_log("a\rb\r", () => {
+    set_up(situation)
+    outcome = run_with_interference("log idx -u --lone-cr --last 1", touch_log)
+    expect_answer_or_change(outcome, last_line)
+  })
+}
+
+test "whenever an index of no use takes the name, an update answers, and starts again once at most"
+    with scenarios {
+  with_log("a\n", () => {
+    index_log(is_old: false)
+    is_stale = each(false, true)
+    if is_stale { expect run_command("log other --lone-cr").exit_code == 0 }
+    rotate_log("b\rc\n")
+    if not is_stale { expect run_command("log other").exit_code == 0 }
+    outcome = run_with_interference("log idx -u --lone-cr --last 1", () => {
+      main_host().run_function(() => io.rename("other", "idx"))
+    })
+
+    expect (outcome.exit_code, outcome.stdout) == (0, "c\n")
+    expect outcome.stderr.lines().size == 1
+  })
+}

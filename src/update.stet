@@ -29,6 +29,9 @@ pub fn run(log_path: Path, path: Path, chunk_size: chunks.ChunkSize, lone_cr: Bo
     built == path and (counts_lone_cr or not lone_cr)
   }
 
+  // Whatever happens to the two files meanwhile, it goes through the whole log once at most.
+  claim index.build.calls.size <= 1
+
   // Building an index doesn't leave it open, and by the time it's opened, either name may stand for
   // another file. So a round that builds one is followed by another, which seldom has much to do.
   loop {
