@@ -27,6 +27,7 @@ None.
     the lines' numbers are the same with it as without.
 12. If the log's mode doesn't let everyone read it, a new INDEX gets mode 600, less the umask, and
     its hidden draft is never more open than that. An existing INDEX keeps its mode.
+13. An update scans the whole log once at most, so it never starts again endlessly.
 
 ## Other rules
 - A range that runs past the last line stops there. One that starts past it is an error.
@@ -58,6 +59,9 @@ None.
   size and modification time, or is larger and has the same inode. Updates use the same test.
 - If only a log's time has moved, an append may be under way. The tool waits about half a second
   for the log to grow, and refuses it if it doesn't. An update waits twice that, and starts again.
+- If the log's time moves again after that, the update either answers from the index that it has
+  just built, or exits with 1 and says that the log has changed. A rotation that comes during its
+  scan is left for the next update.
 - What's added to a log during or after indexing is left out, even the rest of an unfinished last
   line. A range that reaches the index's last line then gets a warning on standard error.
 - If the log stops matching while it's being scanned, for indexing or an update, that's an error,

@@ -98,22 +98,6 @@ The indexing reported no error either, and indexing afresh gives line 5000000. R
 promises the right lines or an error, except for the edits that README.md lists, and this isn't one:
 the file didn't grow, and nobody put its time back.
 
-**2. `--update` can start again over and over, for minutes, if the log's time keeps moving and its
-size doesn't.** Here strace stands in for a slow disk, by adding 20 ms to each sync.
-
-    seq 100 > log
-    timeout 185 sh -c 'while sleep 0.05; do touch log; done' &
-    timeout 180 strace --seccomp-bpf -f -o /dev/null -e trace=fsync \
-      -e inject=fsync:delay_enter=20ms lineindex log idx --update
-
-It should print `100 lines`, or fail, within a second or two. NOTES.md says that an update starts
-again "with one line on standard error", and the same command without `--update` prints `100 lines`.
-In four tries of four it printed `it doesn't match the log, so indexing the log from the start` 165
-times, and was still going when it was stopped after three minutes.
-
-A logger that's filling a file of fixed size does the same to it. On this machine's own fast disk,
-with no strace and `while :; do touch log; done`, it started again 2 to 11 times, and then failed.
-
 **3. After a rotation, a pager or a paused terminal can hold up every other update.** Here `head`
 fills the pipe, and `sleep` stands in for the pager.
 

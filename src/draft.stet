@@ -1,22 +1,26 @@
 // Saves a file by way of a hidden draft, which takes the file's name in one step.
 //
-// These are the steps of `file_changes.save_by_writer`, which can't be given a mode. Narrowing the
-// umask around it wouldn't do, since a folder's default ACL overrides that.
+// These are the steps of `file_changes.save_by_writer`, which takes no mode and closes the file.
+// Narrowing the umask around it wouldn't do for the mode, since a default ACL overrides that.
 
 import file_changes { Writer }
 import file_details
 import io
 import system { Disk }
 
-// Saves what `fill` writes at `path`, or where a link there leads. An existing file keeps its mode.
-// A new one has `mode` less the umask from the moment that its draft is made, or the usual mode if
-// that's none.
-pub fn save<E>(path: Path, mode: Int?, fill: fn(edit Writer) fails E | io.Error) {
+// The runtime locks this byte of a draft, to tell it from one that a killed run has left.
+const in_use_byte = 1 << 62
+
+// Saves what `fill` writes at `path`, or where a link there leads, and returns the file, still
+// open. An existing file keeps its mode. A new one has `mode` less the umask from the moment that
+// its draft is made, or the usual mode if that's none.
+pub fn save<E>(path: Path, mode: Int?, fill: fn(edit Writer) fails E | io.Error) -> io.File {
   claim never uses files except [
     files.read,
     Disk.open_to_change,
     Disk.draft,
     Disk.unlink,
+    Disk.lock,
     file_changes.write_from,
     io.File.sync,
     io.sync_parent,
@@ -59,16 +63,20 @@ pub fn save<E>(path: Path, mode: Int?, fill: fn(edit Writer) fails E | io.Error)
     publish(draft)
   } catch failure {
     _ = Disk.unlink(draft.handle)  // If this fails too, the next save removes the draft.
+    _ = Disk.close(draft.handle)   // Dropping it after a failed sync would bring a second message.
     fail failure
   }
 
+  // On NFS or a Mac, this lock would keep updates out. A disk that has no locks refuses the call.
+  _ = Disk.lock(draft.handle, in_use_byte, 1, :unlock)
   io.sync_parent(target)
+  draft
 }
 
 fn publish(draft: io.File) {
   claim if succeeds { Disk.publish returned :done }
 
-  match Disk.publish(draft.handle, even_if_canceled: false, stays_open: false) {
+  match Disk.publish(draft.handle, even_if_canceled: false, stays_open: true) {
     :done => {}
     :failed(reason) => fail draft.error(reason)
     :timed_out | :canceled | :malformed => fail draft.error(:other)

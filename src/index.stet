@@ -80,9 +80,12 @@ pub fn SharedWriter.add(edit self, bytes: [u8]) fails io.Error {
 
 pub fn SharedWriter.release(edit self) -> Writer { @writer.take() }
 
-// Saves an index of `log` at `path`, and returns its header. What's added to the log meanwhile is
-// left out. If it fails or is killed, `path` never has part of an index.
-pub fn build(log: io.File, path: Path, chunk_size: chunks.ChunkSize, lone_cr: Bool) -> Header {
+// The file stays open, so that lines come from this index even if another run replaces it.
+pub data Saved { file: io.File, header: Header }
+
+// Saves an index of `log` at `path`. What's added to the log meanwhile is left out. If it fails or
+// is killed, `path` never has part of an index.
+pub fn build(log: io.File, path: Path, chunk_size: chunks.ChunkSize, lone_cr: Bool) -> Saved {
   claim never uses files except [files.read, draft.save, Writer.add, Writer.rewrite, Writer.sync]
   claim before check_replaceable(file, checked) { file.name == log.name and checked == path }
   claim before draft.save(saved, mode, _) {
@@ -96,7 +99,7 @@ pub fn build(log: io.File, path: Path, chunk_size: chunks.ChunkSize, lone_cr: Bo
   check_replaceable(log, path)
   seen = Snapshot.of(log)
   var line_count = 0
-  draft.save(path, new_index_mode(log), (edit writer) => {
+  file = draft.save(path, new_index_mode(log), (edit writer) => {
     claim if succeeds { write_index.calls.size == 1 and write_index returned _ }
 
     // Another file can take the name during any slow step, so the last look comes after them all.
@@ -110,7 +113,7 @@ pub fn build(log: io.File, path: Path, chunk_size: chunks.ChunkSize, lone_cr: Bo
     check_replaceable(log, path)
   })
 
-  Header { lone_cr, log: seen, line_count }
+  Saved { file, header: Header { lone_cr, log: seen, line_count } }
 }
 
 // An index gives away the length of each line, so it's private unless everyone can read the log.

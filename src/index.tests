@@ -4,7 +4,7 @@ with Fs, Disk, FileInfo, FileControl = FakeDisk.new()
 
 test "a read that finds both summaries half written doesn't make an index look damaged" {
   Fs.files["log"] = copy "a\nb\n".bytes
-  expect build(io.open("log"), "idx", chunks.default_size, lone_cr: false).line_count == 2
+  expect build(io.open("log"), "idx", chunks.default_size, lone_cr: false).header.line_count == 2
 
   // This read leaves its buffer as it was, with no right checksum in it.
   Disk.read_at.answer_next(:ok(header_size))

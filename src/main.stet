@@ -103,7 +103,7 @@ fn print_lines(
   selection: Selection,
   scope: Scope,
   lone_cr: Bool,
-  warns_of_growth: Bool,
+  follows_update: Bool,
 ) {
   claim never uses files except [files.read]
   claim never uses Stdout except [printing.print_bytes]
@@ -149,10 +149,15 @@ fn print_lines(
     }
   }
 
-  saved = index.load(index_file, log)
+  saved = index.load(index_file, log) catch index.Problem(problem) {
+    // The update has just left an index that matched, so it's the log that's at fault.
+    if follows_update and problem is :stale { fail log.error(:changed) }
+    fail problem
+  }
+
   if lone_cr and not saved.counts_lone_cr() { fail Refusal.built_without_lone_cr }
   line_count = scope.line_count(saved.header, log)
-  if warns_of_growth and saved.log_has_grown and selection.reaches_end(line_count) {
+  if not follows_update and saved.log_has_grown and selection.reaches_end(line_count) {
     Log.line("lineindex: the log has grown since it was indexed, and what was added is left out")
   }
 
@@ -176,22 +181,15 @@ fn run(options: Options) {
   chunk_size = options.chunk_size?.bytes else chunks.default_size
   scope: Scope = if options.finished { :finished_lines } else { :all_lines }
   if options.update {
-    updated = update.run(log_path, index_path, chunk_size, options.lone_cr)
-    selection = options.selection() else return print_count(updated.log, updated.header, scope)
-    print_lines(
-      updated.log,
-      updated.index_file,
-      selection,
-      scope,
-      options.lone_cr,
-      warns_of_growth: false,
-    )
+    (log, saved) = update.run(log_path, index_path, chunk_size, options.lone_cr)
+    selection = options.selection() else return print_count(log, saved.header, scope)
+    print_lines(log, saved.file, selection, scope, options.lone_cr, follows_update: true)
   } else if options.selection() is some(selection) {
     log = snapshot.open_log(log_path)
-    print_lines(log, io.open(index_path), selection, scope, options.lone_cr, warns_of_growth: true)
+    print_lines(log, io.open(index_path), selection, scope, options.lone_cr, follows_update: false)
   } else {
     log = snapshot.open_log(log_path)
-    print_count(log, index.build(log, index_path, chunk_size, options.lone_cr), scope)
+    print_count(log, index.build(log, index_path, chunk_size, options.lone_cr).header, scope)
   }
 }
 

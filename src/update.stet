@@ -7,12 +7,9 @@ import file_changes
 import io
 import system
 import ./chunks
-import ./index { Index }
+import ./index { Index, Saved }
 import ./layout { Header, field_size, header_size }
 import ./snapshot { Snapshot }
-
-// The two files stay open, so that lines come from this index even if another run replaces it.
-pub data Updated { log: io.File, index_file: io.File, header: Header }
 
 // Why the whole log has to be indexed again.
 table Reason            | message: Str {
@@ -23,7 +20,16 @@ table Reason            | message: Str {
 
 type Finding = usable(Index) | unusable(Reason)
 
-pub fn run(log_path: Path, path: Path, chunk_size: chunks.ChunkSize, lone_cr: Bool) -> Updated {
+// How an attempt to update an index in place ends. Not every need for a scan is worth a message.
+type Attempt = done(Header) | replaced | needs_scan(Reason?)
+
+// Returns the log and its index, both open.
+pub fn run(
+  log_path: Path,
+  path: Path,
+  chunk_size: chunks.ChunkSize,
+  lone_cr: Bool,
+) -> (io.File, Saved) {
   claim never uses files except [files.read, index.build, io.sync_parent, lock_to_write, extend]
   claim before index.build(_, built, _, counts_lone_cr) {
     built == path and (counts_lone_cr or not lone_cr)
@@ -32,32 +38,50 @@ pub fn run(log_path: Path, path: Path, chunk_size: chunks.ChunkSize, lone_cr: Bo
   // Whatever happens to the two files meanwhile, it goes through the whole log once at most.
   claim index.build.calls.size <= 1
 
-  // Building an index doesn't leave it open, and by the time it's opened, either name may stand for
-  // another file. So a round that builds one is followed by another, which seldom has much to do.
+  // It only goes round again if another run replaces the index before this one has its turn.
   loop {
     log = snapshot.open_log(log_path)
     index.check_replaceable(log, path)
-    file = io.open(path) catch io.Error { reason: :missing, .. } {
-      _ = index.build(log, path, chunk_size, lone_cr)
-      continue
+    built = if open_if_present(path) is some(file) {
+      match catch_up(file, path, log, chunk_size, lone_cr) {
+        :done(header) => return (log, make_durable(file, header, path))
+        :replaced => continue
+        :needs_scan(reason) =>
+          start_again(file, path, log, chunk_size, lone_cr, reason) else continue
+      }
+    } else {
+      index.build(log, path, chunk_size, lone_cr)
     }
 
-    header = catch_up(file, path, log, chunk_size, lone_cr) else continue
+    // A scan can take long, so what the log has gained meanwhile is added if it can be in place.
+    if log.size() > built.header.log.size
+        and open_if_present(path) is some(file)
+        and catch_up(file, path, log, chunk_size, lone_cr) is :done(header) {
+      return (log, make_durable(file, header, path))
+    }
 
-    // The run that built this index may have been killed before its name was on the disk.
-    io.sync_parent(path)
-    return Updated { log, index_file: file, header }
+    return (log, built)
   }
 }
 
-// Returns the header of `file` once it's up to date, or none if another has taken its place.
+fn open_if_present(path: Path) -> io.File? {
+  io.open(path) catch io.Error { reason: :missing, .. } { return none }
+}
+
+// The run that built this index may have been killed before its name was on the disk.
+fn make_durable(take file: io.File, header: Header, path: Path) -> Saved {
+  io.sync_parent(path)
+  Saved { file, header }
+}
+
+// Brings `file` up to date, if that can be done in place.
 fn catch_up(
   file: io.File,
   path: Path,
   log: io.File,
   chunk_size: chunks.ChunkSize,
   lone_cr: Bool,
-) -> Header? {
+) -> Attempt {
   // It only writes in place in its turn, and to an index that it has since found to be behind its
   // log.
   claim before extend(saved, _, _, _) {
@@ -68,6 +92,30 @@ fn catch_up(
       and (saved.counts_lone_cr() or not lone_cr)
   }
 
+  // With nothing to do, an update needs neither the lock nor the right to write.
+  if examine(file, log, lone_cr) is :usable(saved) and is_up_to_date(saved) {
+    return :done(saved.header)
+  }
+
+  // The lock ends when this returns, so a pager that holds the printing up doesn't keep it.
+  writable = lock_to_write(file, path, log) else return :replaced
+  match examine(file, log, lone_cr) {
+    :usable(saved) if is_up_to_date(saved) => :done(saved.header)
+    :usable(saved) if saved.has_old_layout() => :needs_scan(none)
+    :usable(saved) => :done(extend(saved, writable, log, chunk_size))
+    :unusable(reason) => :needs_scan(reason)
+  }
+}
+
+// Replaces `file` with an index of the whole log, or returns none if another run has replaced it.
+fn start_again(
+  file: io.File,
+  path: Path,
+  log: io.File,
+  chunk_size: chunks.ChunkSize,
+  lone_cr: Bool,
+  reason: Reason?,
+) -> Saved? {
   // Starting again keeps the index's choice about lone CRs, unless the user asks for them.
   claim before index.build(_, _, _, counts_lone_cr) {
     every saved: List<u8> {
@@ -75,20 +123,9 @@ fn catch_up(
     }
   }
 
-  // With nothing to do, an update needs neither the lock nor the right to write.
-  if examine(file, log, lone_cr) is :usable(saved) and is_up_to_date(saved) { return saved.header }
-
-  // The lock ends when this returns, so a pager that holds the printing up doesn't keep it.
-  writable = try lock_to_write(file, path, log)
-  match examine(file, log, lone_cr) {
-    :usable(saved) if is_up_to_date(saved) => return saved.header
-    :usable(saved) if not saved.has_old_layout() => return extend(saved, writable, log, chunk_size)
-    :usable(_) => {}
-    :unusable(reason) => report_restart(file, reason)
-  }
-
-  _ = index.build(log, path, chunk_size, lone_cr or index.chose_lone_cr(file))
-  none
+  _turn = try lock_to_write(file, path, log)
+  if reason is some(why) { report_restart(file, why) }
+  index.build(log, path, chunk_size, lone_cr or index.chose_lone_cr(file))
 }
 
 // Opens `file` again for writing, and waits until no other update is at work on it. Returns none if

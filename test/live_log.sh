@@ -3,12 +3,13 @@
 set -eu
 
 # Runs a command after the scan has begun, and leaves the indexer's exit code in $code. The scan
-# takes seconds with chunks of one byte, and the unfinished index shows that it's under way.
+# takes seconds with chunks of one byte, and the unfinished index shows that it's under way. A
+# second argument is an option for the indexer.
 while_indexing() {
   seq 2000000 > log
   rm -rf saved
   mkdir saved
-  "$PROGRAM" log saved/idx --chunk-size 1 > out 2> err &
+  "$PROGRAM" log saved/idx --chunk-size 1 ${2-} > out 2> err &
   indexer=$!
   while [ -z "$(ls -A saved)" ]; do kill -0 "$indexer"; done
   kill -STOP "$indexer"
@@ -22,6 +23,10 @@ while_indexing 'echo more >> log'
 test "$code" = 0
 test "$(cat out)" = '2,000,000 lines'
 test "$("$PROGRAM" log saved/idx --lines 99999)" = 99999
+
+# An update goes on to add what came during its scan.
+while_indexing 'echo more >> log' --update
+test "$code: $(cat out err)" = '0: 2,000,001 lines'
 
 for rewrite in ': > log' 'seq 2 2400000 > log'; do
   while_indexing "$rewrite"
