@@ -38,6 +38,9 @@ pub fn run(
   // Whatever happens to the two files meanwhile, it goes through the whole log once at most.
   claim index.build.calls.size <= 1
 
+  // Only these two take the lock. They say nothing, since a pager could keep them from going on.
+  claim never uses io.File.lock except [catch_up, start_again]
+
   // It only goes round again if another run replaces the index before this one has its turn.
   loop {
     log = snapshot.open_log(log_path)
@@ -82,6 +85,9 @@ fn catch_up(
   chunk_size: chunks.ChunkSize,
   lone_cr: Bool,
 ) -> Attempt {
+  claim never uses Log except [io.File.lock]
+  claim never uses Stdout
+
   // It only writes in place in its turn, and to an index that it has since found to be behind its
   // log.
   claim before extend(saved, _, _, _) {
@@ -116,6 +122,9 @@ fn start_again(
   lone_cr: Bool,
   reason: Reason?,
 ) -> Saved? {
+  claim never uses Log except [io.File.lock]
+  claim never uses Stdout
+
   // Starting again keeps the index's choice about lone CRs, unless the user asks for them.
   claim before index.build(_, _, _, counts_lone_cr) {
     every saved: List<u8> {
