@@ -17,7 +17,8 @@ None.
 8. An update never harms my log or another file. If it's killed, or the power or the disk fails,
    INDEX still answers as it did before the update or as it would after, and the next update works.
 9. Updates, indexing and printing may run at once on one INDEX. That never gives wrong lines or
-   makes a good index look damaged, and a pager that's left open holds no update up.
+   makes a good index look damaged. A run whose standard output or standard error is stuck holds
+   up no other run, whatever it has to say.
 10. On a log that only grows, if I run `--update --finished --lines NEXT:` again and again, and move
     NEXT on by the lines that I get, I get every byte of every finished line exactly once, and
     nothing else, wherever the writes to the log were cut. That takes an index that nobody else
@@ -52,7 +53,10 @@ None.
   finish wins, along with its choice about lone CRs.
 - An update starts again, with one line on standard error, if INDEX is damaged, doesn't match the
   log, or was built without a `--lone-cr` that's now given. It keeps the index's choice about lone
-  CRs if the ninth byte, which holds that, is still there.
+  CRs if the ninth byte, which holds that, is still there. The line comes before the scan, so if
+  several updates find the fault at once, each may say so though only one scans.
+- If memory runs out while an update is writing and its standard error is stuck, it waits about a
+  second, and then exits with 102 and no message.
 - An update that prints lines gives no count and no warning about growth, and stays saved even if
   the range is refused.
 - A log matches its index if its last 4,096 indexed bytes are the same, and it either has the same

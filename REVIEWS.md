@@ -98,18 +98,6 @@ The indexing reported no error either, and indexing afresh gives line 5000000. R
 promises the right lines or an error, except for the edits that README.md lists, and this isn't one:
 the file didn't grow, and nobody put its time back.
 
-**3. After a rotation, a pager or a paused terminal can hold up every other update.** Here `head`
-fills the pipe, and `sleep` stands in for the pager.
-
-    seq 100 > log; lineindex log idx; seq 3 > log
-    { head -c 65536 /dev/zero; lineindex log idx --update; } 2>&1 | sleep 60 &
-    sleep 1; time lineindex log idx --update --last 1
-
-The last command should print `3` within milliseconds, since rule 9 of NOTES.md says that "a pager
-that's left open holds no update up". It took 59 seconds, until the pager had gone. Running the
-first update on a terminal that was paused with Ctrl-S held it up too. If the log has grown and
-wasn't rotated, it takes 4 ms.
-
 ### Gaps, for the owner to decide
 Each of these follows from something that README.md or NOTES.md says, but could hurt a user.
 - **A log that was copied with its time is accepted, and then refused at its first append,** even

@@ -5,6 +5,7 @@
 
 import file_changes
 import io
+import serving
 import system
 import ./chunks
 import ./index { Index, Saved }
@@ -36,12 +37,13 @@ pub fn run(
   }
 
   // Whatever happens to the two files meanwhile, it goes through the whole log once at most.
-  claim index.build.calls.size <= 1
+  claim index.build.calls.size <= 1 and report_restart.calls.size <= 1
 
   // Only these two take the lock. They say nothing, since a pager could keep them from going on.
   claim never uses io.File.lock except [catch_up, start_again]
 
   // It only goes round again if another run replaces the index before this one has its turn.
+  var has_reported = false
   loop {
     log = snapshot.open_log(log_path)
     index.check_replaceable(log, path)
@@ -49,8 +51,14 @@ pub fn run(
       match catch_up(file, path, log, chunk_size, lone_cr) {
         :done(header) => return (log, make_durable(file, header, path))
         :replaced => continue
-        :needs_scan(reason) =>
-          start_again(file, path, log, chunk_size, lone_cr, reason) else continue
+        :needs_scan(reason) => {
+          if reason is some(why) and not has_reported {
+            report_restart(file, why)
+            has_reported = true
+          }
+
+          start_again(file, path, log, chunk_size, lone_cr) else continue
+        }
       }
     } else {
       index.build(log, path, chunk_size, lone_cr)
@@ -104,11 +112,11 @@ fn catch_up(
   }
 
   // The lock ends when this returns, so a pager that holds the printing up doesn't keep it.
-  writable = lock_to_write(file, path, log) else return :replaced
+  turn = lock_to_write(file, path, log) else return :replaced
   match examine(file, log, lone_cr) {
     :usable(saved) if is_up_to_date(saved) => :done(saved.header)
     :usable(saved) if saved.has_old_layout() => :needs_scan(none)
-    :usable(saved) => :done(extend(saved, writable, log, chunk_size))
+    :usable(saved) => :done(extend(saved, turn.writable, log, chunk_size))
     :unusable(reason) => :needs_scan(reason)
   }
 }
@@ -120,7 +128,6 @@ fn start_again(
   log: io.File,
   chunk_size: chunks.ChunkSize,
   lone_cr: Bool,
-  reason: Reason?,
 ) -> Saved? {
   claim never uses Log except [io.File.lock]
   claim never uses Stdout
@@ -133,22 +140,26 @@ fn start_again(
   }
 
   _turn = try lock_to_write(file, path, log)
-  if reason is some(why) { report_restart(file, why) }
   index.build(log, path, chunk_size, lone_cr or index.chose_lone_cr(file))
 }
 
+// Other updates wait for as long as this exists. The runtime may have something to say meanwhile,
+// as when memory runs out. While it's serving, it gives up on a reader of standard error that's
+// stuck.
+type Turn { writable: io.File, serving: serving.Serving }
+
 // Opens `file` again for writing, and waits until no other update is at work on it. Returns none if
 // it no longer has the name `path`.
-fn lock_to_write(file: io.File, path: Path, log: io.File) -> io.File? {
+fn lock_to_write(file: io.File, path: Path, log: io.File) -> Turn? {
   claim never uses files except [files.read, io.open_to_write, io.File.lock]
   claim before io.open_to_write(opened, create, _) { opened == path and not create }
 
   // What may be written to is never the log.
-  claim if succeeds and result is some(locked) {
-    locked.name == path.display()
+  claim if succeeds and result is some(turn) {
+    turn.writable.name == path.display()
       and io.File.lock returned _
       and any io.File.stat(written) returned written_stat {
-        written.name == locked.name and any io.File.stat(other) returned log_stat {
+        written.name == turn.writable.name and any io.File.stat(other) returned log_stat {
           other.name == log.name and not written_stat.is_same_file(log_stat)
         }
       }
@@ -163,7 +174,8 @@ fn lock_to_write(file: io.File, path: Path, log: io.File) -> io.File? {
   if identity.is_same_file(log.stat()) { fail index.Problem.is_the_log }
 
   writable.lock()
-  if identity.is_same_file(try io.stat(path)) { writable } else { none }
+  turn = Turn { writable, serving: serving.begin() }
+  if identity.is_same_file(try io.stat(path)) { turn } else { none }
 }
 
 fn is_up_to_date(saved: Index) -> Bool {
