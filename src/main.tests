@@ -1043,3 +1043,24 @@ test "whenever an index of no use takes the name, an update answers, and starts 
     expect outcome.stderr.lines().size == 1
   })
 }
+
+fn zeros(count: Size) -> Text { "\0".repeat(count) }
+
+// Writes into the log without moving its time, as a write through a memory map may.
+fn fill_log(at: Size, text: Str) {
+  main_host().run_function(() => {
+    modified = io.open("log").stat().modified
+    io.open_to_write("log").write_at(at, text)
+    file_details.set_times("log", modified, modified)
+  })
+}
+
+test "an update finds the lines that were written over a log's zeros" with scenarios {
+  with_log("one\ntwo\n" + zeros(4192), () => {
+    expect run_command("log idx --update --finished") == printed("2 lines\n")
+    fill_log(8, "three\nfour\n")
+    expect run_command("log idx --update --finished --last 1") == printed("four\n")
+    expect run_command("log idx --update") == printed("5 lines\n")
+    expect run_command("log idx --lines 3") == printed("three\n")
+  })
+}
