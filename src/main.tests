@@ -1064,3 +1064,60 @@ test "an update finds the lines that were written over a log's zeros" with scena
     expect run_command("log idx --lines 3") == printed("three\n")
   })
 }
+
+// How a writer puts its next bytes in the room that it has made.
+type Filling = keeping_time | moving_time | after_adding_room
+
+test "however a log of zeros is filled, an update answers as indexing it afresh would" (
+  fills: List<(List<Piece>, Filling)>,
+  spare: u8,
+  lone_cr: Bool,
+  is_old: Bool,
+) with scenarios {
+  flag = if lone_cr { "--lone-cr" } else { "" }
+
+  // With the first size, the lines run on into the last 4,096 bytes. With the second, they seldom
+  // do.
+  with_log(zeros(each(4000, 8000) + Int(spare)), () => {
+    index_log(is_old, flag)
+    var filled = 0
+    for (pieces, filling) in fills {
+      added = pieces.map(piece => piece.text).join("")
+      if filling is :after_adding_room { add_to_log(zeros(100)) }
+      fill_log(filled, added)
+      if filling is :moving_time { touch_log() }
+      filled += added.size
+
+      outcome = run_command("log idx -u --finished --last 2")
+      expect outcome == printed(outcome.stdout)
+        or outcome == restarted(outcome.stdout, "it doesn't match the log")
+      expect run_command("log fresh {flag}").exit_code == 0
+      expect run_command("log fresh --finished --last 2") == printed(outcome.stdout)
+      expect read_file_bytes("idx") == read_file_bytes("fresh")
+    }
+  })
+}
+
+test "a log that's filled at any point of a run is caught up with by the next update"
+    with scenarios {
+  with_log("a\n" + zeros(5000), () => {
+    index_log(is_old: false)
+    outcome = run_with_interference(each("log idx", "log idx -u"), () => fill_log(2, "b\nc\n"))
+    expect outcome == printed("2 lines\n") or outcome == printed("4 lines\n")
+    expect run_command("log idx -u --finished --last 1") == printed("c\n")
+  })
+}
+
+test "an update of a filled log isn't misled by a scan from before, whenever that takes the name"
+    with scenarios {
+  with_log("a\n" + zeros(5000), () => {
+    index_log(is_old: false)
+    expect run_command("log older").exit_code == 0
+    fill_log(2, "b\n")
+    outcome = run_with_interference("log idx -u --finished --last 1", () => {
+      main_host().run_function(() => io.rename("older", "idx"))
+    })
+
+    expect outcome == printed("b\n")
+  })
+}
