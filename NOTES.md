@@ -29,6 +29,8 @@ None.
 12. If the log's mode doesn't let everyone read it, a new INDEX gets mode 600, less the umask, and
     its hidden draft is never more open than that. An existing INDEX keeps its mode.
 13. An update scans the whole log once at most, so it never starts again endlessly.
+14. Once a file of zeros has been filled from its start, however far and by whatever means,
+    `--update` answers as indexing it afresh would.
 
 ## Other rules
 - A range that runs past the last line stops there. One that starts past it is an error.
@@ -44,7 +46,9 @@ None.
   until the next byte is indexed, even if the log has it already.
 - If the log has only grown, an update reads and writes in proportion to what was added. If it's
   unchanged, INDEX isn't written, except to finish an update that was cut off between the two copies
-  of the summary.
+  of the summary. Neither holds if the last 4,096 indexed bytes were zeros, so updating such a log
+  always takes the right to replace INDEX. The zeros are known by their checksum, and a log of under
+  4,096 bytes never counts.
 - An update builds a missing INDEX with no message, and converts one of the old layout with none.
 - An update in place shows under all of INDEX's hard links. Indexing, or starting again, replaces
   just the name that was given.

@@ -1,30 +1,12 @@
 # Reviews
+What has been fixed since a review is left out.
 
 ## 2027-01-07, of cd2c39e
-Two bugs were found, neither in the scan or in `--finished` itself. Everything below was seen with
-the built tool, on Linux with ext4.
+No bug was found in the scan or in `--finished` itself. Everything below was seen with the built
+tool, on Linux with ext4.
 
 ### Bugs
-**1. For a log that's written through a memory map, `--update` misses new lines, and wrong lines are
-printed with exit code 0.** Some loggers make the file large first, and then fill it in this way.
-
-    import mmap, os, time
-    f = open('m.log', 'w+b'); f.truncate(1 << 20); m = mmap.mmap(f.fileno(), 0)
-    m.write(b'one\ntwo\n'); os.system('lineindex m.log m.idx --update --finished')
-    time.sleep(1); m.write(b'three\nfour\n'); m.flush(); m.close(); f.close()
-
-These were run 40 seconds after that Python script had ended:
-
-| `lineindex m.log m.idx` with | Right answer | What it did |
-|-|-|-|
-| `--update --finished --last 1` | `four`, or an error | Printed `two`, with no message, and exited with 0 |
-| `--update --lines 3` | `three`, or an error | Printed `three`, `four` and a megabyte of zeros as one line |
-
-Indexing afresh finds four finished lines. Rule 5 of NOTES.md promises the right lines or an error,
-except for the edits that README.md lists, and this isn't one: the log didn't grow, and nobody put
-its time back. It does pass NOTES.md's test for a log that matches, so the two rules disagree.
-
-**2. If a run is killed while another is indexing, its unfinished index is never removed.**
+**If a run is killed while another is indexing, its unfinished index is never removed.**
 
     seq 3000000 > log
     lineindex log idx --update --chunk-size 2 & sleep 0.2
@@ -71,32 +53,8 @@ around, the log's size halved, growth taken for no change, and the update's lock
 So README.md now says that those jobs are only tested.
 
 ## 2027-01-07, second review, of 99b171f
-The code is as it was for the review above, whose bugs are still open. This one looked where that
-didn't, and found three more. Each needs unusual conditions, and none is in the scan or in
-`--finished` itself. Everything below was seen with the built tool, on Linux with ext4.
-
-### Bugs
-**1. A file that's indexed while one long write is filling it gives wrong lines from then on, with
-exit code 0.** The file was given its size first, as a dump may be. It's akin to bug 1 above, but
-needs no memory map.
-
-    import os, subprocess
-    f = os.open('dump', os.O_RDWR | os.O_CREAT); os.ftruncate(f, 1 << 30)
-    data = b''.join(b'%099d\n' % n for n in range(1, 5000001))
-    run = subprocess.Popen('sleep 0.02; lineindex dump idx', shell=True)
-    os.write(f, data); os.close(f); run.wait()
-
-These were run after that script had ended. They were wrong in five tries of five, though the
-numbers vary:
-
-| `lineindex dump idx` with | Right answer | What it did |
-|-|-|-|
-| `--update --finished --last 1` | Line 5000000, or an error | Printed line 1111490, with no message, and exited with 0 |
-| `--update --lines 4000000` | Line 4000000 | Said `it has 1,042,637 lines, so no line 4000000` |
-
-The indexing reported no error either, and indexing afresh gives line 5000000. Rule 5 of NOTES.md
-promises the right lines or an error, except for the edits that README.md lists, and this isn't one:
-the file didn't grow, and nobody put its time back.
+This one looked where the review above didn't, in the same code. Everything below was seen with the
+built tool, on Linux with ext4.
 
 ### Gaps, for the owner to decide
 Each of these follows from something that README.md or NOTES.md says, but could hurt a user.

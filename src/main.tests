@@ -420,6 +420,18 @@ test "an update keeps up with a log as it grows and is rotated" with scenarios {
   })
 }
 
+test "an update that starts again says so, even if its range is then refused" with scenarios {
+  with_log("a1\na2\na3\n", () => {
+    expect run_command("log idx --update --finished --lines 1:") == printed("a1\na2\na3\n")
+    write_file("log", "b1\n")
+    expect run_command("log idx --update --finished --lines 4:") == CommandResult {
+      exit_code: 1,
+      stderr: restarted("", "it doesn't match the log").stderr
+        + "lineindex: idx: it has 1 finished line, so no line 4\n",
+    }
+  })
+}
+
 test "an update joins a CR to an LF that comes later, and remembers --lone-cr" with scenarios {
   with_log("a\rb\r", () => {
     expect run_command("log idx --update --lone-cr") == printed("2 lines\n")
@@ -651,7 +663,7 @@ test "an update that asks for --lone-cr isn't undone by one that starts again" w
 }
 
 // This is more file operations than an update of a short log makes.
-const max_update_operations = 90
+const max_update_operations = 120
 
 // Runs `command`, and `interference` just before one of its file operations, or else after it.
 fn run_with_interference(command: Str, interference: concurrent fn()) -> CommandResult {
@@ -1119,5 +1131,45 @@ test "an update of a filled log isn't misled by a scan from before, whenever tha
     })
 
     expect outcome == printed("b\n")
+  })
+}
+
+test "an update scans a log again, with no message, only if a whole 4,096 bytes were zeros"
+    with scenarios {
+  (text, ends_in_zeros) = each(
+    ("a\rb\n" + zeros(4096), true),
+    (zeros(4096), true),
+    ("a\rb\n" + zeros(4095), false),
+    (zeros(4096) + "x", false),
+    ("", false),
+  )
+  with_log(text, () => {
+    index_log(is_old: false, "--lone-cr")
+    before = index_stat()
+    added = each("", "c\rd")
+    if not added.is_empty() { add_to_log(added) }
+    count = split_lines(text + added, lone_cr: true).size
+    expect run_command("log idx -u") == printed("{count.with_noun("line")}\n")
+    expect index_stat().is_same_file(before) == not ends_in_zeros
+  })
+}
+
+test "a log that ends in zeros keeps its choice about lone CRs, and its reasons for a message"
+    with scenarios {
+  with_log("a\rb\n" + zeros(4196), () => {
+    expect run_command("log idx --lone-cr") == printed("3 lines\n")
+    expect run_command("log idx --update --finished --lines 2:") == printed("b\n")
+    touch_log()
+    expect run_command("log idx -u") == restarted("3 lines\n", "it doesn't match the log")
+    rotate_log(zeros(5000))
+    expect run_command("log idx -u") == restarted("1 line\n", "it doesn't match the log")
+  })
+}
+
+test "updates of a log that ends in zeros act as if one ran after the other" with scenarios {
+  with_log("a\n" + zeros(5000), () => {
+    index_log(is_old: false)
+    fill_log(2, "b\rc\n")
+    check_concurrent("log idx -u --finished", each("log idx -u", "log idx -u --lone-cr"))
   })
 }

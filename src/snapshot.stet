@@ -10,6 +10,8 @@ import tasks
 // moves other bytes there, which shows unless the log repeats itself.
 const tail_size = 4096
 
+const checksum_of_zeros = crc.crc32c(0, [u8(0); tail_size])
+
 // An append gets half a second to finish. Most take microseconds, but a busy disk can hold one up.
 const max_looks = 100
 const time_between_looks = 5ms
@@ -45,6 +47,13 @@ fn tail_before(log: io.File, end: Size) -> List<u8>? {
 }
 
 fn checksum_before(log: io.File, end: Size) -> u32? { crc.crc32c(0, try tail_before(log, end)) }
+
+// Whether the log ended in zeros, as one does that's given its size first and filled later. Writes
+// to that room may move neither its size nor its time, so `change_in` can miss them. Other bytes
+// that have the same checksum count too, as nothing here can tell them from zeros.
+pub fn Snapshot.ends_in_zeros(self) -> Bool {
+  @size >= tail_size and @tail_checksum == checksum_of_zeros
+}
 
 // Returns the byte that the log ended with, or none if it was empty. The whole tail is read and
 // checked, so that the byte can't come from a log that has been written over this one.

@@ -115,7 +115,8 @@ fn catch_up(
   turn = lock_to_write(file, path, log) else return :replaced
   match examine(file, log, lone_cr) {
     :usable(saved) if is_up_to_date(saved) => :done(saved.header)
-    :usable(saved) if saved.has_old_layout() => :needs_scan(none)
+    :usable(saved) if saved.has_old_layout() or saved.header.log.ends_in_zeros() =>
+      :needs_scan(none)
     :usable(saved) => :done(extend(saved, turn.writable, log, chunk_size))
     :unusable(reason) => :needs_scan(reason)
   }
@@ -180,6 +181,7 @@ fn lock_to_write(file: io.File, path: Path, log: io.File) -> Turn? {
 
 fn is_up_to_date(saved: Index) -> Bool {
   not saved.log_has_grown
+    and not saved.header.log.ends_in_zeros()
     and (saved.has_old_layout() or not layout.is_half_updated(saved.header_bytes))
 }
 

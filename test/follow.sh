@@ -48,6 +48,7 @@ done
 # adds a command's counts to its shell's.
 printf 'first\nsecond\n' > sparse
 truncate -s 4294967296 sparse
+printf some >> sparse  # With zeros at its end, an update would scan all of it.
 test "$("$PROGRAM" sparse sparse.idx --finished)" = '2 lines'
 printf more >> sparse
 sh -c '"$PROGRAM" sparse sparse.idx --update --finished --last 1 > out &&

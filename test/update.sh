@@ -66,6 +66,15 @@ test "$("$PROGRAM" sparse sparse.idx --update --lone-cr)" = '2 lines'
 printf '\nthird\rlast' >> sparse
 test "$("$PROGRAM" sparse sparse.idx --update --lines 3:)" = "$(printf 'third\rlast')"
 
+# This one is given its size first, and filled with no change to its time, as by one long write.
+truncate -s 1G dump
+touch -t 202001010000 dump
+for count in 1000 5000000; do
+  seq "$count" | dd of=dump bs=1M conv=notrunc 2> /dev/null
+  touch -t 202001010000 dump
+  test "$("$PROGRAM" dump dump.idx --update --finished --last 1 2>&1)" = "$count"
+done
+
 # Runs of each kind share one index, and those that update it add to the log first. Each line is its
 # own number, and one writer at a time adds one.
 seq 1000 > log
