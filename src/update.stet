@@ -45,6 +45,8 @@ pub fn run(
   // It only goes round again if another run replaces the index before this one has its turn.
   var has_reported = false
   loop {
+    invariant report_restart.calls.size == Int(has_reported)
+
     log = snapshot.open_log(log_path)
     index.check_replaceable(log, path)
     built = if open_if_present(path) is some(file) {
