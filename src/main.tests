@@ -1090,22 +1090,26 @@ test "however a log of zeros is filled, an update answers as indexing it afresh 
 
   // With the first size, the lines run on into the last 4,096 bytes. With the second, they seldom
   // do.
-  with_log(zeros(each(4000, 8000) + Int(spare)), () => {
+  size = each(4000, 8000) + Int(spare)
+  with_log(zeros(size), () => {
     index_log(is_old, flag)
-    var filled = 0
+    first_index = read_file_bytes("idx")
+    var filled = 0, needs_saving = size >= 4096
     for (pieces, filling) in fills {
       added = pieces.map(piece => piece.text).join("")
       if filling is :after_adding_room { add_to_log(zeros(100)) }
       fill_log(filled, added)
       if filling is :moving_time { touch_log() }
       filled += added.size
+      if filled > 0 or filling is not :keeping_time { needs_saving = true }
 
       outcome = run_command("log idx -u --finished --last 2")
       expect outcome == printed(outcome.stdout)
         or outcome == restarted(outcome.stdout, "it doesn't match the log")
       expect run_command("log fresh {flag}").exit_code == 0
       expect run_command("log fresh --finished --last 2") == printed(outcome.stdout)
-      expect read_file_bytes("idx") == read_file_bytes("fresh")
+      expect read_file_bytes("idx")
+        == if needs_saving { read_file_bytes("fresh") } else { first_index }
     }
   })
 }
