@@ -32,7 +32,11 @@ pub fn save<E>(path: Path, mode: Int?, fill: fn(edit Writer) fails E | io.Error)
     any file_details.resolve_link(link) returned target { link == path and at == :path(target) }
   }
 
-  claim before Disk.draft(_, _, overwrite, given) { overwrite is :writable and given == mode }
+  claim before Disk.draft(_, drafted, overwrite, given) {
+    overwrite is :writable and given == mode and any file_details.resolve_link returned target {
+      target.name() is some(name) and drafted == name.bytes
+    }
+  }
 
   // Only a whole draft that's on the disk gets the name, and then the name is put on the disk too.
   claim before publish(_) {
