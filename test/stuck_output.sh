@@ -18,7 +18,7 @@ check() {
   "$@" >&3 2>&3 3>&- 4<&- &
   stuck=$!
   exec 3>&-
-  sleep 0.5
+  sleep 2  # The command has to get stuck first, even on a busy machine.
   other=$(timeout 20 "$PROGRAM" log idx --update --last 1 2> /dev/null) || other='held up'
   tr -d '\0' <&4 > said
   code=0
