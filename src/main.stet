@@ -181,7 +181,8 @@ fn run(options: Options) {
   chunk_size = options.chunk_size?.bytes else chunks.default_size
   scope: Scope = if options.finished { :finished_lines } else { :all_lines }
   if options.update {
-    (log, saved) = update.run(log_path, index_path, chunk_size, options.lone_cr)
+    request = update.Request { path: index_path, chunk_size, lone_cr: options.lone_cr }
+    (log, saved) = update.run(log_path, request)
     selection = options.selection() else return print_count(log, saved.header, scope)
     print_lines(log, saved.file, selection, scope, options.lone_cr, follows_update: true)
   } else if options.selection() is some(selection) {

@@ -21,19 +21,21 @@ table Reason            | message: Str {
 
 type Finding = usable(Index) | unusable(Reason)
 
-// How an attempt to update an index in place ends. Not every need for a scan is worth a message.
-type Attempt = done(Header) | replaced | needs_scan(Reason?)
+// What the user asks of an update. The index is at `path`.
+pub data Request { path: Path, chunk_size: chunks.ChunkSize, lone_cr: Bool }
+
+// What comes of trying to update an index in place.
+type InPlace =
+  | done(Saved)
+  | missing
+  | needs_scan(io.File, Reason?)  // Not every need for a scan is worth a message.
+  | replaced                      // Another run replaced it before this one had its turn.
 
 // Returns the log and its index, both open.
-pub fn run(
-  log_path: Path,
-  path: Path,
-  chunk_size: chunks.ChunkSize,
-  lone_cr: Bool,
-) -> (io.File, Saved) {
+pub fn run(log_path: Path, request: Request) -> (io.File, Saved) {
   claim never uses files except [files.read, index.build, io.sync_parent, lock_to_write, extend]
   claim before index.build(_, built, _, counts_lone_cr) {
-    built == path and (counts_lone_cr or not lone_cr)
+    built == request.path and (counts_lone_cr or not request.lone_cr)
   }
 
   // Whatever happens to the two files meanwhile, it goes through the whole log once at most.
@@ -42,59 +44,51 @@ pub fn run(
   // Only these two take the lock. They say nothing, since a pager could keep them from going on.
   claim never uses io.File.lock except [catch_up, start_again]
 
-  // It only goes round again if another run replaces the index before this one has its turn.
-  var has_reported = false
+  var notice = RestartNotice {}
   loop {
-    invariant report_restart.calls.size == Int(has_reported)
+    invariant report_restart.calls.size == Int(notice.is_given)
 
     log = snapshot.open_log(log_path)
-    index.check_replaceable(log, path)
-    built = if open_if_present(path) is some(file) {
-      match catch_up(file, path, log, chunk_size, lone_cr) {
-        :done(header) => return (log, make_durable(file, header, path))
-        :replaced => continue
-        :needs_scan(reason) => {
-          if reason is some(why) and not has_reported {
-            report_restart(file, why)
-            has_reported = true
-          }
-
-          start_again(file, path, log, chunk_size, lone_cr) else continue
-        }
-      }
-    } else {
-      index.build(log, path, chunk_size, lone_cr)
-    }
-
-    // A scan can take long, so what the log has gained meanwhile is added if it can be in place.
-    if log.size() > built.header.log.size
-        and open_if_present(path) is some(file)
-        and catch_up(file, path, log, chunk_size, lone_cr) is :done(header) {
-      return (log, make_durable(file, header, path))
-    }
-
-    return (log, built)
+    if attempt(log, request, edit notice) is some(saved) { return (log, saved) }
   }
 }
 
-fn open_if_present(path: Path) -> io.File? {
-  io.open(path) catch io.Error { reason: :missing, .. } { return none }
+// The steps of an update. Returns none if another run replaces the index before this one has its
+// turn, so that they have to be taken again.
+fn attempt(log: io.File, request: Request, edit notice: RestartNotice) -> Saved? {
+  index.check_replaceable(log, request.path)
+  match update_in_place(log, request) {
+    :done(saved) => saved
+    :missing => {
+      scanned = index.build(log, request.path, request.chunk_size, request.lone_cr)
+      add_latest_lines(scanned, log, request)
+    }
+    :needs_scan(file, reason) => {
+      if reason is some(why) { notice.give(file, why) }
+      scanned = try start_again(file, log, request)
+      add_latest_lines(scanned, log, request)
+    }
+    :replaced => none
+  }
 }
 
-// The run that built this index may have been killed before its name was on the disk.
-fn make_durable(take file: io.File, header: Header, path: Path) -> Saved {
-  io.sync_parent(path)
-  Saved { file, header }
+fn update_in_place(log: io.File, request: Request) -> InPlace {
+  file = io.open(request.path) catch io.Error { reason: :missing, .. } { return :missing }
+  in_place = catch_up(file, log, request)
+
+  // The run that built this index may have been killed before its name was on the disk.
+  if in_place is :done(_) { io.sync_parent(request.path) }
+  in_place
+}
+
+// A scan can take long, so what the log has gained meanwhile is added if it can be in place.
+fn add_latest_lines(take scanned: Saved, log: io.File, request: Request) -> Saved {
+  if log.size() <= scanned.header.log.size { return scanned }
+  if update_in_place(log, request) is :done(latest) { latest } else { scanned }
 }
 
 // Brings `file` up to date, if that can be done in place.
-fn catch_up(
-  file: io.File,
-  path: Path,
-  log: io.File,
-  chunk_size: chunks.ChunkSize,
-  lone_cr: Bool,
-) -> Attempt {
+fn catch_up(take file: io.File, log: io.File, request: Request) -> InPlace {
   claim never uses Log except [io.File.lock]
   claim never uses Stdout
 
@@ -105,45 +99,40 @@ fn catch_up(
       and after lock_to_write returned _ { index.load returned _ }
       and saved.file.name == file.name
       and not is_up_to_date(saved)
-      and (saved.counts_lone_cr() or not lone_cr)
+      and (saved.counts_lone_cr() or not request.lone_cr)
   }
 
   // With nothing to do, an update needs neither the lock nor the right to write.
-  if examine(file, log, lone_cr) is :usable(saved) and is_up_to_date(saved) {
-    return :done(saved.header)
+  if examine(file, log, request.lone_cr) is :usable(saved) and is_up_to_date(saved) {
+    return :done(Saved { header: saved.header, file })
   }
 
   // The lock ends when this returns, so a pager that holds the printing up doesn't keep it.
-  turn = lock_to_write(file, path, log) else return :replaced
-  match examine(file, log, lone_cr) {
-    :usable(saved) if is_up_to_date(saved) => :done(saved.header)
+  turn = lock_to_write(file, request.path, log) else return :replaced
+  match examine(file, log, request.lone_cr) {
+    :usable(saved) if is_up_to_date(saved) => :done(Saved { header: saved.header, file })
     :usable(saved) if saved.has_old_layout() or saved.header.log.ends_in_zeros() =>
-      :needs_scan(none)
-    :usable(saved) => :done(extend(saved, turn.writable, log, chunk_size))
-    :unusable(reason) => :needs_scan(reason)
+      :needs_scan(file, none)
+    :usable(saved) =>
+      :done(Saved { header: extend(saved, turn.writable, log, request.chunk_size), file })
+    :unusable(reason) => :needs_scan(file, reason)
   }
 }
 
 // Replaces `file` with an index of the whole log, or returns none if another run has replaced it.
-fn start_again(
-  file: io.File,
-  path: Path,
-  log: io.File,
-  chunk_size: chunks.ChunkSize,
-  lone_cr: Bool,
-) -> Saved? {
+fn start_again(file: io.File, log: io.File, request: Request) -> Saved? {
   claim never uses Log except [io.File.lock]
   claim never uses Stdout
 
   // Starting again keeps the index's choice about lone CRs, unless the user asks for them.
   claim before index.build(_, _, _, counts_lone_cr) {
     every saved: List<u8> {
-      if io.holds(file.name, saved) { counts_lone_cr == (lone_cr or saved.get(8) == 1) }
+      if io.holds(file.name, saved) { counts_lone_cr == (request.lone_cr or saved.get(8) == 1) }
     }
   }
 
-  _turn = try lock_to_write(file, path, log)
-  index.build(log, path, chunk_size, lone_cr or index.chose_lone_cr(file))
+  _turn = try lock_to_write(file, request.path, log)
+  index.build(log, request.path, request.chunk_size, request.lone_cr or index.chose_lone_cr(file))
 }
 
 // Other updates wait for as long as this exists. The runtime may have something to say meanwhile,
@@ -291,6 +280,14 @@ fn examine(file: io.File, log: io.File, lone_cr: Bool) -> Finding {
 
   if lone_cr and not saved.counts_lone_cr() { return :unusable(:built_without_lone_cr) }
   :usable(saved)
+}
+
+// An update says that it's starting again only once, however many attempts it makes.
+type RestartNotice { is_given: Bool = false }
+
+fn RestartNotice.give(edit self, file: io.File, reason: Reason) {
+  if not @is_given { report_restart(file, reason) }
+  @is_given = true
 }
 
 fn report_restart(file: io.File, reason: Reason) {
