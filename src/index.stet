@@ -10,15 +10,8 @@ import ./layout {
   old_header_size, old_magic, trailer_size,
 }
 import ./plain
+import ./problems { Unusable, WrongFile }
 import ./snapshot { Snapshot }
-
-pub table Problem | message: Str {
-  is_the_log      | "the index can't be the log itself"
-  would_overwrite | "it exists and isn't a line index, so it was left alone"
-  not_an_index    | "it isn't a line index"
-  damaged         | "it's damaged, so index the log again"
-  stale           | "it doesn't match the log, so index the log again"
-}
 
 fn starts_as_index(file: io.File) -> Bool {
   if file.stat().kind is not :file { return false }  // Reading a pipe could wait forever.
@@ -61,8 +54,8 @@ pub fn check_replaceable(log: io.File, path: Path) {
   }
 
   existing = io.stat(path) else return
-  if existing.is_same_file(log.stat()) { fail Problem.is_the_log }
-  if not starts_as_index(io.open(path)) { fail Problem.would_overwrite }
+  if existing.is_same_file(log.stat()) { fail WrongFile.is_the_log }
+  if not starts_as_index(io.open(path)) { fail WrongFile.would_overwrite }
 }
 
 // Lends the new index's writer to whichever core has the next offsets.
@@ -239,18 +232,26 @@ pub type Index {
 }
 
 // Whether this has the size, the count, the choice of endings and the layout that are in the file.
-pub spec fn Index.agrees_with(self, saved: [u8]) -> Bool {
+spec fn Index.agrees_with(self, saved: [u8]) -> Bool {
   @header.log.size == layout.indexed_size(saved)
     and @header.lone_cr == layout.counts_lone_cr(saved)
     and @header.line_count == layout.line_count_of(saved)
     and @header_bytes.size == layout.offsets_at(saved)
 }
 
-pub fn load(file: io.File, log: io.File) -> Index {
+// Whether the index file holds `saved`, as far as any read has shown, and this agrees with it.
+pub spec fn Index.is_read_from(self, saved: [u8]) -> Bool {
+  io.holds(@file.name, saved) and @agrees_with(saved)
+}
+
+// Opens an index that matches `log`. With `lone_cr`, it also has to count lone CRs as endings.
+pub fn load(file: io.File, log: io.File, lone_cr: Bool) -> Index {
   from file
 
   claim never uses files except [files.read]
-  claim if succeeds { result.file.name == file.name }
+  claim if succeeds {
+    result.file.name == file.name and (result.header.lone_cr or not lone_cr)
+  }
 
   // Only a whole index is opened, and a whole one is never called damaged.
   claim every saved: List<u8> {
@@ -267,12 +268,13 @@ pub fn load(file: io.File, log: io.File) -> Index {
     }
   }
 
-  if not starts_as_index(file) { fail Problem.not_an_index }
+  if not starts_as_index(file) { fail WrongFile.not_an_index }
 
   is_old = read_part(file, 0, old_magic.size) == old_magic.bytes
   (header, header_bytes) = if is_old { read_old_header(file) } else { read_header(file) }
   change = header.log.change_in(log)
-  if change is :rewritten { fail Problem.stale }
+  if change is :rewritten { fail Unusable.stale }
+  if lone_cr and not header.lone_cr { fail Unusable.built_without_lone_cr }
   Index { file, header, header_bytes, log_has_grown: change is :appended }
 }
 
@@ -294,7 +296,7 @@ fn read_header(file: io.File) -> (Header, List<u8>) {
     }
   }
 
-  var bytes = file.read_exact(0, header_size) else fail Problem.damaged
+  var bytes = file.read_exact(0, header_size) else fail Unusable.damaged
   loop {
     invariant bytes.size == header_size
     invariant every saved: List<u8> {
@@ -314,26 +316,26 @@ fn read_header(file: io.File) -> (Header, List<u8>) {
     if layout.decode_header(bytes) is some(header) {
       // Any bytes after the last offset are from an update that hasn't finished. The size is asked
       // for after the header is read, since an update adds the offsets before it counts them.
-      if file.size() < header_size + header.line_count * field_size { fail Problem.damaged }
+      if file.size() < header_size + header.line_count * field_size { fail Unusable.damaged }
       return (header, bytes)
     }
 
     // A read that's held up partway can meet the writes of both summaries. Damage stays as it is.
     again = read_part(file, 0, header_size)
-    if again == bytes { fail Problem.damaged }
+    if again == bytes { fail Unusable.damaged }
     bytes = again
   }
 }
 
 fn read_old_header(file: io.File) -> (Header, List<u8>) {
   offsets_size = file.size() - old_header_size - trailer_size
-  if offsets_size < 0 or offsets_size % field_size != 0 { fail Problem.damaged }
+  if offsets_size < 0 or offsets_size % field_size != 0 { fail Unusable.damaged }
   line_count = offsets_size / field_size
   trailer = read_part(file, old_header_size + offsets_size, trailer_size)
-  if trailer != layout.encode_trailer(line_count) { fail Problem.damaged }
+  if trailer != layout.encode_trailer(line_count) { fail Unusable.damaged }
 
   bytes = read_part(file, 0, old_header_size)
-  header = layout.decode_old_header(bytes, line_count) else fail Problem.damaged
+  header = layout.decode_old_header(bytes, line_count) else fail Unusable.damaged
   (header, bytes)
 }
 
@@ -353,11 +355,9 @@ fn read_part(file: io.File, at: Int, size: Int) -> List<u8> {
 
 pub fn Index.has_old_layout(self) -> Bool { @header_bytes.size != header_size }
 
-pub fn Index.counts_lone_cr(self) -> Bool { @header.lone_cr }
-
 // Whether the index file holds `saved` and the log holds `text`, as far as any read has shown.
 spec fn Index.reads(self, saved: [u8], log: io.File, text: [u8]) -> Bool {
-  @agrees_with(saved) and io.holds(@file.name, saved) and io.holds(log.name, text)
+  @is_read_from(saved) and io.holds(log.name, text)
 }
 
 // Returns where the lines from `first` to `last` start and end in the log. Lines count from 1.
@@ -384,7 +384,7 @@ pub fn Index.locate(self, log: io.File, first: Int, last: Int) -> (Size, Size) {
 
   start = @checked_offset_after(log, first - 1)
   end = @checked_offset_after(log, last)
-  if start >= end { fail Problem.damaged }
+  if start >= end { fail Unusable.damaged }
   (start, end)
 }
 
@@ -410,9 +410,9 @@ fn Index.checked_offset_after(self, log: io.File, lines: Size) -> Size {
   offset = @offset_after(lines)
   if lines == @header.line_count { return offset }
 
-  if not (@offset_after(lines - 1) < offset < @offset_after(lines + 1)) { fail Problem.damaged }
+  if not (@offset_after(lines - 1) < offset < @offset_after(lines + 1)) { fail Unusable.damaged }
   around = read_part(log, offset - 1, 2)
-  if not plain.ends_line(around[0], around[1], @header.lone_cr) { fail Problem.stale }
+  if not plain.ends_line(around[0], around[1], @header.lone_cr) { fail Unusable.stale }
   offset
 }
 
@@ -431,6 +431,6 @@ fn Index.offset_after(self, lines: Size) -> Size {
 
   if lines == @header.line_count { return @header.log.size }
   offset = read_part(@file, @header_bytes.size + lines * field_size, field_size).load_le64(0)
-  if offset >= u64(@header.log.size) { fail Problem.damaged }
+  if offset >= u64(@header.log.size) { fail Unusable.damaged }
   Int(offset)
 }

@@ -5,9 +5,10 @@ import io
 import settings
 import system
 import ./chunks
-import ./index
+import ./index { Index }
 import ./layout { Header, end_of_lines }
 import ./printing
+import ./problems { Unusable, WrongFile }
 import ./range { LineCount, LineRange, Selection }
 import ./snapshot
 import ./update
@@ -86,24 +87,19 @@ spec fn has_fewer_lines(scope: Scope, count: Int, saved: [u8], log: io.File) -> 
   }
 }
 
-// The ways that an index in good order can't answer what was asked.
-type Refusal = past_end(first: Int, line_count: Size, scope: Scope) | built_without_lone_cr
+// A range starts after the last line that's in its scope.
+type PastEnd { first: Int, line_count: Size, scope: Scope }
 
-fn Refusal.message(self) -> Text {
-  match self {
-    :past_end(first, line_count, scope) =>
-      "it has {line_count.with_noun(scope.noun)}, so no line {first}"
-    :built_without_lone_cr => "it was built without --lone-cr, so index the log again"
-  }
+fn PastEnd.message(self) -> Text {
+  "it has {@line_count.with_noun(@scope.noun)}, so no line {@first}"
 }
 
 fn print_lines(
   log: io.File,
-  index_file: io.File,
+  index: Index,
   selection: Selection,
   scope: Scope,
-  lone_cr: Bool,
-  follows_update: Bool,
+  warns_of_growth: Bool,
 ) {
   claim never uses files except [files.read]
   claim never uses Stdout except [printing.print_bytes]
@@ -111,7 +107,7 @@ fn print_lines(
 
   // It only succeeds without printing if it's asked for the last lines of none.
   claim every bytes: List<u8> {
-    if succeeds and io.holds(index_file.name, bytes) and not printing.print_bytes returned _ {
+    if succeeds and index.is_read_from(bytes) and not printing.print_bytes returned _ {
       selection is :last(_) and has_fewer_lines(scope, 1, bytes, log)
     }
   }
@@ -121,7 +117,7 @@ fn print_lines(
   claim before printing.print_bytes(file, start, end) {
     file.name == log.name and every bytes: List<u8> {
       every text: List<u8> {
-        if io.holds(index_file.name, bytes)
+        if index.is_read_from(bytes)
             and io.holds(log.name, text)
             and layout.is_nearly_index_of(bytes, text) {
           line_count = scope.size_in(bytes, text)
@@ -129,7 +125,6 @@ fn print_lines(
             and range.first <= line_count
             and start == end_of_lines(bytes, text, range.first - 1)
             and end == end_of_lines(bytes, text, min(range.last else line_count, line_count))
-            and (layout.counts_lone_cr(bytes) or not lone_cr)
         }
       }
     }
@@ -142,30 +137,23 @@ fn print_lines(
 
   // A range is refused only if it starts past the last line.
   claim every bytes: List<u8> {
-    if io.holds(index_file.name, bytes)
+    if index.is_read_from(bytes)
         and (selection is not :range(range)
           or not has_fewer_lines(scope, range.first, bytes, log)) {
-      never fails :past_end(_, _, _)
+      never fails PastEnd
     }
   }
 
-  saved = index.load(index_file, log) catch index.Problem(problem) {
-    // The update has just left an index that matched, so it's the log that's at fault.
-    if follows_update and problem is :stale { fail log.error(:changed) }
-    fail problem
-  }
-
-  if lone_cr and not saved.counts_lone_cr() { fail Refusal.built_without_lone_cr }
-  line_count = scope.line_count(saved.header, log)
-  if not follows_update and saved.log_has_grown and selection.reaches_end(line_count) {
+  line_count = scope.line_count(index.header, log)
+  if warns_of_growth and index.log_has_grown and selection.reaches_end(line_count) {
     Log.line("lineindex: the log has grown since it was indexed, and what was added is left out")
   }
 
   range = selection.range_in(line_count) else return
-  last = range.last_within(line_count) else fail Refusal.past_end(range.first, line_count, scope)
-  (start, end) = saved.locate(log, range.first, last)
+  last = range.last_within(line_count) else fail PastEnd { first: range.first, line_count, scope }
+  (start, end) = index.locate(log, range.first, last)
   printing.print_bytes(log, start, end)
-  saved.header.log.check_not_rewritten(log)
+  index.header.log.check_not_rewritten(log)
 }
 
 fn print_count(log: io.File, header: Header, scope: Scope) {
@@ -177,6 +165,15 @@ fn run(options: Options) {
   claim if not options.update { update.run never called }
   claim if not options.update and options.selection() is not none { index.build never called }
 
+  // Lines come from an index that's just as its file has it, and that counts lone CRs if asked to.
+  claim before print_lines(_, loaded, _, _, _) {
+    every bytes: List<u8> {
+      if io.holds(loaded.file.name, bytes) {
+        loaded.is_read_from(bytes) and (layout.counts_lone_cr(bytes) or not options.lone_cr)
+      }
+    }
+  }
+
   (log_path, index_path) = (options.log.path(), options.index.path())
   chunk_size = options.chunk_size?.bytes else chunks.default_size
   scope: Scope = if options.finished { :finished_lines } else { :all_lines }
@@ -184,10 +181,18 @@ fn run(options: Options) {
     request = update.Request { path: index_path, chunk_size, lone_cr: options.lone_cr }
     (log, saved) = update.run(log_path, request)
     selection = options.selection() else return print_count(log, saved.header, scope)
-    print_lines(log, saved.file, selection, scope, options.lone_cr, follows_update: true)
+
+    // The update has just left an index that matched, so if it's stale, the log is at fault.
+    loaded = index.load(saved.file, log, options.lone_cr) catch Unusable.stale {
+      fail log.error(:changed)
+    }
+
+    print_lines(log, loaded, selection, scope, warns_of_growth: false)
   } else if options.selection() is some(selection) {
     log = snapshot.open_log(log_path)
-    print_lines(log, io.open(index_path), selection, scope, options.lone_cr, follows_update: false)
+    file = io.open(index_path)
+    loaded = index.load(file, log, options.lone_cr)
+    print_lines(log, loaded, selection, scope, warns_of_growth: true)
   } else {
     log = snapshot.open_log(log_path)
     print_count(log, index.build(log, index_path, chunk_size, options.lone_cr).header, scope)
@@ -220,8 +225,9 @@ fn main() -> u8 {
       printing.ReaderGone(_) => return closed_pipe_code
       io.Error(e) => e.unquoted()
       snapshot.NotAFile(_) => "{options.log.text()}: it isn't a regular file"
-      index.Problem(problem) => "{options.index.text()}: {problem.message}"
-      Refusal(refusal) => "{options.index.text()}: {refusal.message()}"
+      WrongFile(problem) => "{options.index.text()}: {problem.message}"
+      Unusable(reason) => "{options.index.text()}: {reason.message}, so index the log again"
+      PastEnd(refusal) => "{options.index.text()}: {refusal.message()}"
     })
   }
 

@@ -531,6 +531,17 @@ test "an update stays saved if its range is refused" with scenarios {
   })
 }
 
+test "a wrong offset is blamed on the index, even just after an update" with scenarios {
+  with_log("a\nbb\nc\n", () => {
+    index_log(is_old: false)
+    var bytes = read_file_bytes("idx") else panic("no index was saved")
+    bytes[136] += 1  // The second line now starts in its own middle.
+    write_file("idx", bytes)
+    expect run_command("log idx --lines 2 {each("", "--update")}")
+      == refused("idx: it doesn't match the log, so index the log again")
+  })
+}
+
 test "after any appends and updates, the index is the one that indexing would save" (
   appends: List<(List<Piece>, u8)>,
   lone_cr: Bool,

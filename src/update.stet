@@ -10,16 +10,10 @@ import system
 import ./chunks
 import ./index { Index, Saved }
 import ./layout { Header, field_size, header_size }
+import ./problems { Unusable, WrongFile }
 import ./snapshot { Snapshot }
 
-// Why the whole log has to be indexed again.
-table Reason            | message: Str {
-  damaged               | "it's damaged"
-  stale                 | "it doesn't match the log"
-  built_without_lone_cr | "it was built without --lone-cr"
-}
-
-type Finding = usable(Index) | unusable(Reason)
+type Finding = usable(Index) | unusable(Unusable)
 
 // What the user asks of an update. The index is at `path`.
 pub data Request { path: Path, chunk_size: chunks.ChunkSize, lone_cr: Bool }
@@ -28,8 +22,8 @@ pub data Request { path: Path, chunk_size: chunks.ChunkSize, lone_cr: Bool }
 type InPlace =
   | done(Saved)
   | missing
-  | needs_scan(io.File, Reason?)  // Not every need for a scan is worth a message.
-  | replaced                      // Another run replaced it before this one had its turn.
+  | needs_scan(io.File, Unusable?)  // Not every need for a scan is worth a message.
+  | replaced                        // Another run replaced it before this one had its turn.
 
 // Returns the log and its index, both open.
 pub fn run(log_path: Path, request: Request) -> (io.File, Saved) {
@@ -99,7 +93,7 @@ fn catch_up(take file: io.File, log: io.File, request: Request) -> InPlace {
       and after lock_to_write returned _ { index.load returned _ }
       and saved.file.name == file.name
       and not is_up_to_date(saved)
-      and (saved.counts_lone_cr() or not request.lone_cr)
+      and (saved.header.lone_cr or not request.lone_cr)
   }
 
   // With nothing to do, an update needs neither the lock nor the right to write.
@@ -163,7 +157,7 @@ fn lock_to_write(file: io.File, path: Path, log: io.File) -> Turn? {
 
   identity = writable.stat()
   if not identity.is_same_file(file.stat()) { return none }
-  if identity.is_same_file(log.stat()) { fail index.Problem.is_the_log }
+  if identity.is_same_file(log.stat()) { fail WrongFile.is_the_log }
 
   writable.lock()
   turn = Turn { writable, serving: serving.begin() }
@@ -270,27 +264,18 @@ fn add_offsets(
 fn examine(file: io.File, log: io.File, lone_cr: Bool) -> Finding {
   from file
 
-  saved = index.load(file, log) catch index.Problem(problem) {
-    return match problem {
-      :damaged => :unusable(:damaged)
-      :stale => :unusable(:stale)
-      :is_the_log | :would_overwrite | :not_an_index => fail problem
-    }
-  }
-
-  if lone_cr and not saved.counts_lone_cr() { return :unusable(:built_without_lone_cr) }
-  :usable(saved)
+  :usable(index.load(file, log, lone_cr) catch Unusable(reason) { return :unusable(reason) })
 }
 
 // An update says that it's starting again only once, however many attempts it makes.
 type RestartNotice { is_given: Bool = false }
 
-fn RestartNotice.give(edit self, file: io.File, reason: Reason) {
+fn RestartNotice.give(edit self, file: io.File, reason: Unusable) {
   if not @is_given { report_restart(file, reason) }
   @is_given = true
 }
 
-fn report_restart(file: io.File, reason: Reason) {
+fn report_restart(file: io.File, reason: Unusable) {
   message = "{file.name}: {reason.message}, so indexing the log from the start"
   Log.line("lineindex: {system.unquoted_line(message)}")
 }
