@@ -3,10 +3,10 @@
 import cli
 import io
 import settings
-import system
 import ./chunks
 import ./index { Index }
 import ./layout { Header, end_of_lines }
+import ./messages
 import ./printing
 import ./problems { Unusable, WrongFile }
 import ./range { LineCount, LineRange, Selection }
@@ -146,7 +146,7 @@ fn print_lines(
 
   line_count = scope.line_count(index.header, log)
   if warns_of_growth and index.log_has_grown and selection.reaches_end(line_count) {
-    Log.line("lineindex: the log has grown since it was indexed, and what was added is left out")
+    messages.say("the log has grown since it was indexed, and what was added is left out")
   }
 
   range = selection.range_in(line_count) else return
@@ -202,7 +202,10 @@ fn run(options: Options) {
 // What a shell reports for a program that's ended by SIGPIPE.
 const closed_pipe_code: u8 = 141
 
-fn report_failure(message: Str) -> u8 { io.report(1, "lineindex: {system.unquoted_line(message)}") }
+fn report_failure(message: Str) -> u8 {
+  messages.say(message)
+  1
+}
 
 fn print_help(lines: [LogLine]) -> u8 {
   printing.write(lines.map(line => "{line}\n").join("")) catch failure {

@@ -6,10 +6,10 @@
 import file_changes
 import io
 import serving
-import system
 import ./chunks
 import ./index { Index, Saved }
 import ./layout { Header, field_size, header_size }
+import ./messages
 import ./problems { Unusable, WrongFile }
 import ./snapshot { Snapshot }
 
@@ -276,6 +276,5 @@ fn RestartNotice.give(edit self, file: io.File, reason: Unusable) {
 }
 
 fn report_restart(file: io.File, reason: Unusable) {
-  message = "{file.name}: {reason.message}, so indexing the log from the start"
-  Log.line("lineindex: {system.unquoted_line(message)}")
+  messages.say("{file.name}: {reason.message}, so indexing the log from the start")
 }
