@@ -1,8 +1,8 @@
 // These tests run the real main on a simulated machine.
 
 import server/scenarios {
-  CommandResult, check_all_or_nothing, check_concurrent, read_file, read_file_bytes, run_command,
-  main_host, start_command, wait, write_file,
+  CommandResult, HostProcess, check_all_or_nothing, check_concurrent, read_file, read_file_bytes,
+  run_command, main_host, start_command, wait, write_file,
 }
 import crc
 import file_details
@@ -23,20 +23,26 @@ fn refused(message: Str) -> CommandResult {
 const growth_warning =
   "lineindex: the log has grown since it was indexed, and what was added is left out\n"
 
+fn saved_index() -> List<u8> { read_file_bytes("idx") else panic("no index was saved") }
+
 // Reads "idx" as a viewer would, by the layout in README.md.
 fn saved_offsets() -> List<Int> {
-  bytes = read_file_bytes("idx") else panic("no index was saved")
+  bytes = saved_index()
   expect bytes.starts_with("LINEIDX2") and bytes[16..72] == bytes[72..128]
   expect bytes.load_le64(64) == crc.crc32c(0, bytes[16..64])
   expect bytes.size == 128 + 8 * Int(bytes.load_le64(56))
   bytes[128..].load_le64s(field => Int(field))
 }
 
+fn lone_cr_flag(lone_cr: Bool) -> Str {
+  if lone_cr { "--lone-cr" } else { "" }
+}
+
 // Indexes "log", and leaves "idx" as the versions before --update saved it if `is_old` is true.
 fn index_log(is_old: Bool, flags: Str = "") {
   expect run_command("log idx {flags}").exit_code == 0
   if not is_old { return }
-  bytes = read_file_bytes("idx") else panic("no index was saved")
+  bytes = saved_index()
   write_file("idx", concat(["LINEIDX1", bytes[8..56], bytes[128..], bytes[56..64], "LINE_END"]))
 }
 
@@ -52,7 +58,7 @@ test "it saves the offsets, with a lone CR as an ending only on request" with sc
 test "the header has the choice of endings, the size and the CRC-32C" with scenarios {
   with_log("123456789", () => {
     expect run_command("log idx --lone-cr").exit_code == 0
-    bytes = read_file_bytes("idx") else panic("no index was saved")
+    bytes = saved_index()
     expect bytes.le64(8) == 1 and bytes.le64(16) == 9
     expect bytes.le64(48) == 0xe306_9283  // This is the standard's own check value.
   })
@@ -120,7 +126,8 @@ test "whatever fails, the index is the old one or the new one" with scenarios {
   })
 }
 
-test "that holds when several cores scan the log, too" with scenarios {
+test "whatever fails while several cores scan the log, the index is the old one or the new one"
+    with scenarios {
   // With chunks of one byte, this is two spans.
   with_log("a\rb\nc\n".repeat(11), () => {
     expect run_command("log idx").exit_code == 0
@@ -228,7 +235,7 @@ test "ranges match a simple model" (
   first = 1 + Int(skipped) % (lines.size + 1)
   last = first + more % 8
   with_log(text, () => {
-    flag = if lone_cr { "--lone-cr" } else { "" }
+    flag = lone_cr_flag(lone_cr)
     count = lines.size.with_noun("line")
     expect run_command("log idx --chunk-size {1 + Int(chunk)} {flag}") == printed("{count}\n")
     expect run_command("log idx --lines {first}:{last}")
@@ -261,7 +268,7 @@ test "either copy of the summary is enough, but an index with neither is damaged
   (first, second) = (each(false, true), each(false, true))
   with_log("a\nb\nc\n", () => {
     index_log(is_old: false)
-    var bytes = read_file_bytes("idx") else panic("no index was saved")
+    var bytes = saved_index()
     if first { bytes[56] -= 1 }
     if second { bytes[112] -= 1 }
     write_file("idx", bytes)
@@ -278,7 +285,7 @@ test "an index that was cut short is refused" with scenarios {
   // Each of this log's offsets equals the number of offsets before it, and so looks like a count.
   with_log("\n\n\n\n", () => {
     index_log(is_old: each(false, true))
-    whole = read_file_bytes("idx") else panic("no index was saved")
+    whole = saved_index()
     for size in 8..whole.size {
       write_file("idx", whole[..size])
       expect run_command("log idx --lines 1")
@@ -287,17 +294,22 @@ test "an index that was cut short is refused" with scenarios {
   })
 }
 
-test "a flipped bit in an index gives the right lines or an error" with scenarios {
+test "a flipped bit in an index gives the right lines or an error, and never an unfinished line"
+    with scenarios {
+  (text, asked, lines) = each(
+    ("a\nb\nc\n\n\ndd\r\ne\nf\n", "--lines 3:6", "c\n\n\ndd\r\n"),
+    ("a\nb\r\nhalf", "--finished --last 1", "b\r\n"),
+  )
   bit = u8(1) << each(0..8)
-  with_log("a\nb\nc\n\n\ndd\r\ne\nf\n", () => {
+  with_log(text, () => {
     index_log(is_old: each(false, true))
-    whole = read_file_bytes("idx") else panic("no index was saved")
+    whole = saved_index()
     for at in 0..whole.size {
       var damaged = copy whole
       damaged[at] ^= bit
       write_file("idx", damaged)
-      outcome = run_command("log idx --lines 3:6")
-      expect outcome == printed("c\n\n\ndd\r\n") or (outcome.exit_code, outcome.stdout) == (1, "")
+      outcome = run_command("log idx {asked}")
+      expect outcome == printed(lines) or (outcome.exit_code, outcome.stdout) == (1, "")
     }
   })
 }
@@ -336,6 +348,13 @@ fn add_to_log(text: Str) {
   main_host().run_function(() => io.open_to_write("log").add(text))
 }
 
+// Writes over the start of the log in place, and leaves the rest.
+fn write_over_log(text: Str) {
+  main_host().run_function(() => io.open_to_write("log").write_at(0, text))
+}
+
+fn rename(from: Path, to: Path) { main_host().run_function(() => io.rename(from, to)) }
+
 test "a log that's in the middle of being added to is still served" with scenarios {
   with_log("a\nb\n", () => {
     expect run_command("log idx").exit_code == 0
@@ -363,35 +382,21 @@ test "a log that's rewritten while the tool waits for an append is refused" with
     touch_log()
     process = start_command("log idx --lines 1")
     wait(100ms)
-    main_host().run_function(() => io.open_to_write("log").write_at(0, "c\nd\ne\n"))
+    write_over_log("c\nd\ne\n")
     expect process.wait_for_exit(1m) == 1
     expect process.stdout() == ""
   })
 }
 
-// This is more file operations than any of the commands below makes.
-const max_operations = 50
-
 test "a log that's only added to is never refused, whenever the append comes" with scenarios {
   (command, output) = each(("log idx", "2 lines\n"), ("log idx --lines 1", "a\n"))
-  (operation, is_slow) = (each(1..=max_operations), each(false, true))
+  is_slow = each(false, true)
   with_log("a\nb", () => {
     expect run_command("log idx").exit_code == 0
-    (process, append) = sim.pause_at_file_operation(
-      operation,
-      1m,
-      () => {
-        started = start_command(command)
-        wait(100ms)
-        started
-      },
-      _ => if is_slow { touch_log() } else { add_to_log("c") },
-    )
-
-    if operation == max_operations { expect append is none }
+    (process, _) =
+      start_with_interference(command, () => if is_slow { touch_log() } else { add_to_log("c") })
     if is_slow { add_to_log("c") }
-    expect process.wait_for_exit(1m) == 0
-    expect process.stdout() == output
+    expect outcome_of(process) == printed(output)
   })
 }
 
@@ -402,7 +407,7 @@ fn restarted(stdout: Str, reason: Str) -> CommandResult {
 
 // Puts a new file at the log's name.
 fn rotate_log(text: Str) {
-  main_host().run_function(() => io.rename("log", "log.1"))
+  rename("log", "log.1")
   write_file("log", text)
 }
 
@@ -469,9 +474,7 @@ test "an update with a bad command line changes nothing" with scenarios {
 test "an index isn't written if its log is unchanged, and so may be read-only" with scenarios {
   with_log("a\nb", () => {
     index_log(is_old: each(false, true))
-    if each(false, true) {
-      main_host().run_function(() => file_details.chmod("idx", 0o444))
-    }
+    if each(false, true) { set_mode("idx", 0o444) }
 
     before = index_stat()
     wait(1s)
@@ -504,7 +507,7 @@ test "an update starts again if the index was cut short, and keeps what's left o
     with scenarios {
   with_log("a\rb\n", () => {
     index_log(is_old: each(false, true), "--lone-cr")
-    whole = read_file_bytes("idx") else panic("no index was saved")
+    whole = saved_index()
     for size in 8..whole.size {
       write_file("idx", whole[..size])
       count = if size > 8 { "2 lines\n" } else { "1 line\n" }
@@ -534,7 +537,7 @@ test "an update stays saved if its range is refused" with scenarios {
 test "a wrong offset is blamed on the index, even just after an update" with scenarios {
   with_log("a\nbb\nc\n", () => {
     index_log(is_old: false)
-    var bytes = read_file_bytes("idx") else panic("no index was saved")
+    var bytes = saved_index()
     bytes[136] += 1  // The second line now starts in its own middle.
     write_file("idx", bytes)
     expect run_command("log idx --lines 2 {each("", "--update")}")
@@ -546,7 +549,7 @@ test "after any appends and updates, the index is the one that indexing would sa
   appends: List<(List<Piece>, u8)>,
   lone_cr: Bool,
 ) with scenarios {
-  flag = if lone_cr { "--lone-cr" } else { "" }
+  flag = lone_cr_flag(lone_cr)
   with_log("", () => {
     index_log(is_old: false, flag)
     var text = ""
@@ -572,7 +575,7 @@ test "an update of a log that has grown adds to the same file, and doesn't read 
     before = index_stat()
 
     // This edit is too far back to be noticed, so the offsets show whether it was scanned.
-    main_host().run_function(() => io.open_to_write("log").write_at(0, "\n\n"))
+    write_over_log("\n\n")
     add_to_log("b\n")
     expect run_command("log idx -u") == printed("3 lines\n")
     expect saved_offsets() == [0, 2, 5003]
@@ -585,7 +588,7 @@ test "an update of a log that has grown adds to the same file, and doesn't read 
 test "an update cuts off what an unfinished one left after the offsets" with scenarios {
   with_log("a\n", () => {
     index_log(is_old: false)
-    bytes = read_file_bytes("idx") else panic("no index was saved")
+    bytes = saved_index()
     write_file("idx", concat([bytes, "x".repeat(each(1, 8, 100))]))
     expect run_command("log idx --last 9") == printed("a\n")
     add_to_log("b\n")
@@ -610,7 +613,7 @@ test "whatever fails, an index answers as before an update or as after it" with 
   })
 }
 
-test "that holds when an update's offsets fill new blocks of the disk, on several cores"
+test "whatever fails while several cores fill new disk blocks, an update is all or nothing"
     with scenarios {
   with_log("a\n", () => {
     index_log(is_old: false)
@@ -622,7 +625,8 @@ test "that holds when an update's offsets fill new blocks of the disk, on severa
   })
 }
 
-test "that holds when one copy of the summary was already torn" with scenarios {
+test "whatever fails, an update of an index with one torn summary is all or nothing"
+    with scenarios {
   with_log("a\n", () => {
     index_log(is_old: false)
     main_host().run_function(() => io.open_to_write("idx").write_at(each(16, 72), "torn"))
@@ -673,12 +677,13 @@ test "an update that asks for --lone-cr isn't undone by one that starts again" w
   })
 }
 
-// This is more file operations than an update of a short log makes.
-const max_update_operations = 120
+// This is more file operations than any command makes on a short log.
+const max_operations = 120
 
-// Runs `command`, and `interference` just before one of its file operations, or else after it.
-fn run_with_interference(command: Str, interference: concurrent fn()) -> CommandResult {
-  operation = each(1..=max_update_operations)
+// Starts `command`, and runs `interference` just before one of its file operations. The test is
+// repeated for each of them. Returns false with the process if that operation didn't come.
+fn start_with_interference(command: Str, interference: concurrent fn()) -> (HostProcess, Bool) {
+  operation = each(1..=max_operations)
   (process, interfered) = sim.pause_at_file_operation(
     operation,
     1m,
@@ -690,10 +695,21 @@ fn run_with_interference(command: Str, interference: concurrent fn()) -> Command
     _ => interference(),
   )
 
-  if operation == max_update_operations { expect interfered is none }
+  if operation == max_operations { expect interfered is none }
+  (process, interfered is not none)
+}
+
+fn outcome_of(process: HostProcess) -> CommandResult {
   exit_code = process.wait_for_exit(1m) else panic("the command didn't end")
-  if interfered is none { interference() }
   CommandResult { exit_code, stdout: process.stdout(), stderr: process.stderr() }
+}
+
+// Runs `command`, and `interference` just before one of its file operations, or else after it.
+fn run_with_interference(command: Str, interference: concurrent fn()) -> CommandResult {
+  (process, has_interfered) = start_with_interference(command, interference)
+  outcome = outcome_of(process)
+  if not has_interfered { interference() }
+  outcome
 }
 
 test "an append at any point of an update brings no error or warning, and isn't lost"
@@ -713,9 +729,7 @@ test "a log that's written over at any point of an update never gets the old log
   with_log("a\nb\n", () => {
     index_log(is_old: false)
     add_to_log("c\n")
-    outcome = run_with_interference("log idx -u", () => {
-      main_host().run_function(() => io.open_to_write("log").write_at(0, "one\ntwo and more\n"))
-    })
+    outcome = run_with_interference("log idx -u", () => write_over_log("one\ntwo and more\n"))
 
     expect outcome == printed("3 lines\n")
       or outcome == restarted("2 lines\n", "it doesn't match the log")
@@ -731,9 +745,7 @@ test "an update prints the newest line even if an older index takes the name mea
     index_log(is_old: false)
     expect run_command("log older").exit_code == 0
     add_to_log("b\n")
-    outcome = run_with_interference("log idx -u --last 1", () => {
-      main_host().run_function(() => io.rename("older", "idx"))
-    })
+    outcome = run_with_interference("log idx -u --last 1", () => rename("older", "idx"))
 
     expect outcome == printed("b\n")
   })
@@ -746,7 +758,7 @@ test "a text that takes the index's name at any point of an update is left alone
     add_to_log("b\n")
     write_file("notes", "keep me\n")
     outcome = run_with_interference("log idx -u", () => {
-      main_host().run_function(() => io.rename(if name == "log" { "log" } else { "notes" }, "idx"))
+      rename(if name == "log" { "log" } else { "notes" }, "idx")
     })
 
     expect outcome == printed("2 lines\n") or (outcome.exit_code, outcome.stdout) == (1, "")
@@ -854,7 +866,7 @@ test "a script that follows a log gets each finished line once, wherever the wri
   appends: List<(List<Piece>, u8)>,
   lone_cr: Bool,
 ) with scenarios {
-  flag = if lone_cr { "--lone-cr" } else { "" }
+  flag = lone_cr_flag(lone_cr)
   with_log("", () => {
     var text = "", received = "", next = 1
     for (pieces, chunk) in appends {
@@ -877,7 +889,7 @@ test "--finished matches the model at every cut of a log with each pair of endin
   (text, lone_cr) = (whole[..each(0..=whole.size)], each(false, true))
   lines = finished_lines(text, lone_cr)
   with_log(text, () => {
-    flag = if lone_cr { "--lone-cr" } else { "" }
+    flag = lone_cr_flag(lone_cr)
     expect run_command("log idx --finished {flag}") == printed("{lines.size.with_noun("line")}\n")
     expect run_command("log idx --finished --last 2") == printed(lines.last_items(2).join(""))
     for first in 1..=lines.size + 1 {
@@ -905,9 +917,7 @@ test "a log that's written over at any point of a run doesn't decide which lines
     with scenarios {
   with_log("a\nb\n", () => {
     // Where the old log's last LF was, the new one is in the middle of its first line.
-    outcome = run_with_interference("log idx --finished", () => {
-      main_host().run_function(() => io.open_to_write("log").write_at(0, "longer\n\n\n"))
-    })
+    outcome = run_with_interference("log idx --finished", () => write_over_log("longer\n\n\n"))
 
     // A run that had only taken the size indexes the new log's first four bytes. Mixing the old
     // log's lines with the new one's last byte would give "1 line".
@@ -915,21 +925,6 @@ test "a log that's written over at any point of a run doesn't decide which lines
       or outcome == printed("3 lines\n")
       or (outcome == printed("0 lines\n") and saved_offsets() == [0])
       or outcome == refused("log: it has changed since it was read")
-  })
-}
-
-test "a flipped bit in an index never brings out an unfinished line" with scenarios {
-  bit = u8(1) << each(0..8)
-  with_log("a\nb\r\nhalf", () => {
-    index_log(is_old: each(false, true))
-    whole = read_file_bytes("idx") else panic("no index was saved")
-    for at in 0..whole.size {
-      var damaged = copy whole
-      damaged[at] ^= bit
-      write_file("idx", damaged)
-      outcome = run_command("log idx --finished --last 1")
-      expect outcome == printed("b\r\n") or (outcome.exit_code, outcome.stdout) == (1, "")
-    }
   })
 }
 
@@ -1058,9 +1053,7 @@ test "whenever an index of no use takes the name, an update answers, and starts 
     if is_stale { expect run_command("log other --lone-cr").exit_code == 0 }
     rotate_log("b\rc\n")
     if not is_stale { expect run_command("log other").exit_code == 0 }
-    outcome = run_with_interference("log idx -u --lone-cr --last 1", () => {
-      main_host().run_function(() => io.rename("other", "idx"))
-    })
+    outcome = run_with_interference("log idx -u --lone-cr --last 1", () => rename("other", "idx"))
 
     expect (outcome.exit_code, outcome.stdout) == (0, "c\n")
     expect outcome.stderr.lines().size == 1
@@ -1097,7 +1090,7 @@ test "however a log of zeros is filled, an update answers as indexing it afresh 
   lone_cr: Bool,
   is_old: Bool,
 ) with scenarios {
-  flag = if lone_cr { "--lone-cr" } else { "" }
+  flag = lone_cr_flag(lone_cr)
 
   // With the first size, the lines run on into the last 4,096 bytes. With the second, they seldom
   // do.
@@ -1141,9 +1134,7 @@ test "an update of a filled log isn't misled by a scan from before, whenever tha
     index_log(is_old: false)
     expect run_command("log older").exit_code == 0
     fill_log(2, "b\n")
-    outcome = run_with_interference("log idx -u --finished --last 1", () => {
-      main_host().run_function(() => io.rename("older", "idx"))
-    })
+    outcome = run_with_interference("log idx -u --finished --last 1", () => rename("older", "idx"))
 
     expect outcome == printed("b\n")
   })
