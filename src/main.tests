@@ -1,50 +1,16 @@
 // These tests run the real main on a simulated machine.
 
-import server/scenarios {
-  CommandResult, HostProcess, check_all_or_nothing, check_concurrent, read_file, read_file_bytes,
-  run_command, main_host, start_command, wait, write_file,
-}
-import crc
 import file_details
-import sim
-import system { FileTime }
-
-// Runs a test's commands on a machine that has one file, named "log".
-fn with_log(text: Str, scene: fn()) {
-  scenarios.run(main, autostart: false, files: [("log", text)], scene)
+import server/scenarios {
+  CommandResult, check_all_or_nothing, check_concurrent, main_host, read_file, read_file_bytes,
+  run_command, start_command, wait, write_file,
 }
-
-fn printed(stdout: Str) -> CommandResult { CommandResult { stdout } }
-
-fn refused(message: Str) -> CommandResult {
-  CommandResult { exit_code: 1, stderr: "lineindex: {message}\n" }
+import ./tests/helpers {
+  Situation, add_to_log, growth_warning, index_log, index_stat, lone_cr_flag, outcome_of, printed,
+  refused, rename, restarted, rotate_log, run_with_interference, saved_index, saved_offsets,
+  set_mode, set_up, start_with_interference, touch_log, with_log, write_over_log,
 }
-
-const growth_warning =
-  "lineindex: the log has grown since it was indexed, and what was added is left out\n"
-
-fn saved_index() -> List<u8> { read_file_bytes("idx") else panic("no index was saved") }
-
-// Reads "idx" as a viewer would, by the layout in README.md.
-fn saved_offsets() -> List<Int> {
-  bytes = saved_index()
-  expect bytes.starts_with("LINEIDX2") and bytes[16..72] == bytes[72..128]
-  expect bytes.load_le64(64) == crc.crc32c(0, bytes[16..64])
-  expect bytes.size == 128 + 8 * Int(bytes.load_le64(56))
-  bytes[128..].load_le64s(field => Int(field))
-}
-
-fn lone_cr_flag(lone_cr: Bool) -> Str {
-  if lone_cr { "--lone-cr" } else { "" }
-}
-
-// Indexes "log", and leaves "idx" as the versions before --update saved it if `is_old` is true.
-fn index_log(is_old: Bool, flags: Str = "") {
-  expect run_command("log idx {flags}").exit_code == 0
-  if not is_old { return }
-  bytes = saved_index()
-  write_file("idx", concat(["LINEIDX1", bytes[8..56], bytes[128..], bytes[56..64], "LINE_END"]))
-}
+import ./tests/model { Piece, finished_lines, split_lines }
 
 test "it saves the offsets, with a lone CR as an ending only on request" with scenarios {
   with_log("a\rb\r\nc", () => {
@@ -198,31 +164,6 @@ test "the index remembers whether a lone CR ends a line" with scenarios {
   })
 }
 
-table Piece | text: Str {
-  lf        | "\n"
-  cr        | "\r"
-  word      | "word"
-  sentence  | "enough text that a few of these fill a block"
-}
-
-// A model that shares nothing with the scan: it peels off one line and its ending at a time.
-fn split_lines(text: Str, lone_cr: Bool) -> List<Text> {
-  endings: List<Text> = if lone_cr { ["\r\n", "\n", "\r"] } else { ["\r\n", "\n"] }
-  var lines = List<Text>(), rest = text
-  while not rest.is_empty() {
-    var size = 0
-    while size < rest.size and not endings.any(ending => rest[size..].starts_with(ending)) {
-      size += 1
-    }
-
-    size += endings.first_where(ending => rest[size..].starts_with(ending))?.size else 0
-    lines.push(rest[..size])
-    rest = rest[size..]
-  }
-
-  lines
-}
-
 test "ranges match a simple model" (
   pieces: List<Piece>,
   lone_cr: Bool,
@@ -335,26 +276,6 @@ test "a log that was rewritten is refused until it's indexed again" with scenari
   })
 }
 
-// The system gives a file its new time as a write begins, and its new size only afterward. This is
-// the first of those steps.
-fn touch_log() {
-  main_host().run_function(() => {
-    later = FileTime.from_seconds(io.open("log").stat().modified.seconds + 1)
-    file_details.set_times("log", later, later)
-  })
-}
-
-fn add_to_log(text: Str) {
-  main_host().run_function(() => io.open_to_write("log").add(text))
-}
-
-// Writes over the start of the log in place, and leaves the rest.
-fn write_over_log(text: Str) {
-  main_host().run_function(() => io.open_to_write("log").write_at(0, text))
-}
-
-fn rename(from: Path, to: Path) { main_host().run_function(() => io.rename(from, to)) }
-
 test "a log that's in the middle of being added to is still served" with scenarios {
   with_log("a\nb\n", () => {
     expect run_command("log idx").exit_code == 0
@@ -399,19 +320,6 @@ test "a log that's only added to is never refused, whenever the append comes" wi
     expect outcome_of(process) == printed(output)
   })
 }
-
-// What an update gives when it has to index the whole log again.
-fn restarted(stdout: Str, reason: Str) -> CommandResult {
-  CommandResult { stdout, stderr: "lineindex: idx: {reason}, so indexing the log from the start\n" }
-}
-
-// Puts a new file at the log's name.
-fn rotate_log(text: Str) {
-  rename("log", "log.1")
-  write_file("log", text)
-}
-
-fn index_stat() -> io.Stat { main_host().run_function(() => io.open("idx").stat()) }
 
 test "an update keeps up with a log as it grows and is rotated" with scenarios {
   with_log("one\ntwo\nthr", () => {
@@ -597,15 +505,6 @@ test "an update cuts off what an unfinished one left after the offsets" with sce
   })
 }
 
-// What an update may find.
-type Situation = missing | grown | grown_with_old_layout | rotated
-
-fn set_up(situation: Situation) {
-  if situation is :missing { return }
-  index_log(is_old: situation is :grown_with_old_layout, "--lone-cr")
-  if situation is :rotated { rotate_log("x\ry\n") } else { add_to_log("\nc\rd\n") }
-}
-
 test "whatever fails, an index answers as before an update or as after it" with scenarios {
   with_log("a\rb\r", () => {
     set_up(each(Situation.all))
@@ -675,41 +574,6 @@ test "an update that asks for --lone-cr isn't undone by one that starts again" w
     rotate_log("b\rc\n")
     check_concurrent("log idx -u", "log idx -u --lone-cr")
   })
-}
-
-// This is more file operations than any command makes on a short log.
-const max_operations = 120
-
-// Starts `command`, and runs `interference` just before one of its file operations. The test is
-// repeated for each of them. Returns false with the process if that operation didn't come.
-fn start_with_interference(command: Str, interference: concurrent fn()) -> (HostProcess, Bool) {
-  operation = each(1..=max_operations)
-  (process, interfered) = sim.pause_at_file_operation(
-    operation,
-    1m,
-    () => {
-      started = start_command(command)
-      wait(100ms)
-      started
-    },
-    _ => interference(),
-  )
-
-  if operation == max_operations { expect interfered is none }
-  (process, interfered is not none)
-}
-
-fn outcome_of(process: HostProcess) -> CommandResult {
-  exit_code = process.wait_for_exit(1m) else panic("the command didn't end")
-  CommandResult { exit_code, stdout: process.stdout(), stderr: process.stderr() }
-}
-
-// Runs `command`, and `interference` just before one of its file operations, or else after it.
-fn run_with_interference(command: Str, interference: concurrent fn()) -> CommandResult {
-  (process, has_interfered) = start_with_interference(command, interference)
-  outcome = outcome_of(process)
-  if not has_interfered { interference() }
-  outcome
 }
 
 test "an append at any point of an update brings no error or warning, and isn't lost"
@@ -845,17 +709,6 @@ test "--last warns of growth even if no line is finished" with scenarios {
   })
 }
 
-// A model that knows nothing about endings: a line is finished if no next byte would change it.
-fn finished_lines(text: Str, lone_cr: Bool) -> List<Text> {
-  var lines = split_lines(text, lone_cr)
-  for next in ["x", "\r", "\n"] {
-    later = split_lines("{text}{next}", lone_cr)
-    if lines != later[..lines.size] { _ = lines.pop() }
-  }
-
-  lines
-}
-
 // What --finished --lines FIRST: gives if these are the finished lines.
 fn finished_from(lines: [Text], first: Int) -> CommandResult {
   if first <= lines.size { return printed(lines[first - 1..].join("")) }
@@ -926,10 +779,6 @@ test "a log that's written over at any point of a run doesn't decide which lines
       or (outcome == printed("0 lines\n") and saved_offsets() == [0])
       or outcome == refused("log: it has changed since it was read")
   })
-}
-
-fn set_mode(path: Path, mode: Int) {
-  main_host().run_function(() => file_details.chmod(path, mode))
 }
 
 fn mode_of(path: Path) -> Int? {
