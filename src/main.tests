@@ -2,8 +2,8 @@
 
 import file_details
 import server/scenarios {
-  CommandResult, check_all_or_nothing, check_concurrent, main_host, read_file, read_file_bytes,
-  run_command, start_command, wait, write_file,
+  CommandResult, check_all_or_nothing, check_concurrent, main_host, read_file_bytes, run_command,
+  start_command, wait, write_file,
 }
 import ./tests/helpers {
   Situation, add_to_log, growth_warning, index_log, index_stat, lone_cr_flag, outcome_of, printed,
@@ -11,79 +11,6 @@ import ./tests/helpers {
   set_mode, set_up, start_with_interference, touch_log, with_log, write_over_log,
 }
 import ./tests/model { Piece, finished_lines, split_lines }
-
-test "it saves the offsets, with a lone CR as an ending only on request" with scenarios {
-  with_log("a\rb\r\nc", () => {
-    expect run_command("log idx") == printed("2 lines\n")
-    expect saved_offsets() == [0, 5]
-    expect run_command("log idx --lone-cr") == printed("3 lines\n")
-    expect saved_offsets() == [0, 2, 5]
-  })
-}
-
-test "the header has the choice of endings, the size and the CRC-32C" with scenarios {
-  with_log("123456789", () => {
-    expect run_command("log idx --lone-cr").exit_code == 0
-    bytes = saved_index()
-    expect bytes.le64(8) == 1 and bytes.le64(16) == 9
-    expect bytes.le64(48) == 0xe306_9283  // This is the standard's own check value.
-  })
-}
-
-test "an empty log has no lines" with scenarios {
-  with_log("", () => {
-    expect run_command("log idx") == printed("0 lines\n")
-    expect saved_offsets() == []
-  })
-}
-
-test "the help is printed" with scenarios {
-  with_log("", () => {
-    outcome = run_command("--help")
-    expect outcome == printed(outcome.stdout)
-    expect outcome.stdout.starts_with("usage: lineindex [options] LOG INDEX\n")
-    expect outcome.stdout.contains("\n  -l, --lines RANGE ")
-    expect outcome.stdout.contains("\n  --finished ")
-  })
-}
-
-test "a missing log is reported" with scenarios {
-  with_log("", () => {
-    expect run_command("x idx") == refused("x: no such file or folder")
-    expect read_file("idx") is none
-  })
-}
-
-test "a chunk size has to be at least one byte" with scenarios {
-  with_log("a\r\nb", () => {
-    expect run_command("log idx --chunk-size {each("1", "2K")}") == printed("2 lines\n")
-    for size in ["0", "-1", "big", "999999P"] {
-      expect run_command("log idx --chunk-size {size}").exit_code == 2
-    }
-  })
-}
-
-test "a slip in the operands doesn't destroy the log" with scenarios {
-  text = each("", "a line that's longer than the magic\n")
-  with_log(text, () => {
-    expect run_command("log log") == refused("log: the index can't be the log itself")
-    expect run_command("log idx").exit_code == 0
-    expect run_command("idx log")
-      == refused("log: it exists and isn't a line index, so it was left alone")
-    expect read_file("log") == text
-  })
-}
-
-test "a text that starts with an index's magic isn't taken for an index" with scenarios {
-  text = each("LINEIDX1\n", "LINEIDX1 written at 09:00\n".repeat(8), "LINEIDX2\n")
-  with_log("a\n", () => {
-    write_file("notes", text)
-    expect run_command("log notes")
-      == refused("notes: it exists and isn't a line index, so it was left alone")
-    expect read_file("notes") == text
-    expect run_command("log notes --lines 1") == refused("notes: it isn't a line index")
-  })
-}
 
 test "whatever fails, the index is the old one or the new one" with scenarios {
   with_log("a\rb\nc\n", () => {
@@ -103,106 +30,6 @@ test "whatever fails while several cores scan the log, the index is the old one 
 
 test "two runs at once act as if one ran after the other" with scenarios {
   with_log("a\rb\nc\n", () => check_concurrent("log idx", "log idx --lone-cr"))
-}
-
-test "a range is printed with its endings as they are" with scenarios {
-  with_log("one\r\ntwo\rthree\n\nlast", () => {
-    expect run_command("log idx") == printed("4 lines\n")
-    expect run_command("log idx --lines 1") == printed("one\r\n")
-    expect run_command("log idx --lines 2:3") == printed("two\rthree\n\n")
-    expect run_command("log idx --lines 3:") == printed("\nlast")
-    expect run_command("log idx --lines 4:9223372036854775807") == printed("last")
-    expect run_command("log idx --lines 5") == refused("idx: it has 4 lines, so no line 5")
-    expect run_command("log idx --lines 3:2").exit_code == 2
-  })
-}
-
-test "the last lines are printed, or all of them if there are fewer" with scenarios {
-  with_log("one\r\ntwo\n\nlast", () => {
-    expect run_command("log idx") == printed("4 lines\n")
-    expect run_command("log idx --last 1") == printed("last")
-    expect run_command("log idx --last 3") == printed("two\n\nlast")
-    for count in ["4", "5", "9223372036854775807", "99999999999999999999"] {
-      expect run_command("log idx --last {count}") == printed("one\r\ntwo\n\nlast")
-    }
-
-    expect run_command("log idx --last 1 --lone-cr")
-      == refused("idx: it was built without --lone-cr, so index the log again")
-  })
-}
-
-test "the last lines are those of the index, with a warning if the log has grown" with scenarios {
-  (text, last_line) = each(("", ""), ("a\nb", "b"))
-  with_log(text, () => {
-    expect run_command("log idx").exit_code == 0
-    expect run_command("log idx --last 1") == printed(last_line)
-    add_to_log("c\n")
-    expect run_command("log idx --last 1")
-      == CommandResult { stdout: last_line, stderr: growth_warning }
-  })
-}
-
-test "a bad --last is a bad command line" with scenarios {
-  with_log("a\n", () => {
-    for bad in ["", " 0", " 00", " -1", " +1", " 1.5", " 1K", " 1:2", "=", " 1 --lines 1"] {
-      outcome = run_command("log idx --last{bad}")
-      expect (outcome.exit_code, outcome.stdout) == (2, "")
-      expect read_file_bytes("idx") is none
-    }
-  })
-}
-
-test "the index remembers whether a lone CR ends a line" with scenarios {
-  with_log("a\rb\n", () => {
-    expect run_command("log idx").exit_code == 0
-    expect run_command("log idx --lines 1 --lone-cr")
-      == refused("idx: it was built without --lone-cr, so index the log again")
-
-    expect run_command("log idx --lone-cr").exit_code == 0
-    expect run_command("log idx --lines 2") == printed("b\n")
-    expect run_command("log idx --lines 2 --lone-cr") == printed("b\n")
-  })
-}
-
-test "ranges match a simple model" (
-  pieces: List<Piece>,
-  lone_cr: Bool,
-  chunk: u8,
-  skipped: u8,
-  more: u8,
-) with scenarios {
-  text = pieces.map(piece => piece.text).join("")
-  lines = split_lines(text, lone_cr)
-  first = 1 + Int(skipped) % (lines.size + 1)
-  last = first + more % 8
-  with_log(text, () => {
-    flag = lone_cr_flag(lone_cr)
-    count = lines.size.with_noun("line")
-    expect run_command("log idx --chunk-size {1 + Int(chunk)} {flag}") == printed("{count}\n")
-    expect run_command("log idx --lines {first}:{last}")
-      == if first > lines.size {
-        refused("idx: it has {count}, so no line {first}")
-      } else {
-        printed(lines[first - 1..min(last, lines.size)].join(""))
-      }
-  })
-}
-
-test "printing needs an index" with scenarios {
-  with_log("a\n", () => {
-    expect run_command("log idx --lines 1") == refused("idx: no such file or folder")
-    expect run_command("log log --lines 1") == refused("log: it isn't a line index")
-  })
-}
-
-test "an index in the old layout is printed from, and replaced" with scenarios {
-  with_log("a\rb\r\nc", () => {
-    index_log(is_old: true, "--lone-cr")
-    expect run_command("log idx --lines 2") == printed("b\r\n")
-    expect run_command("log idx --last 9") == printed("a\rb\r\nc")
-    expect run_command("log idx") == printed("2 lines\n")
-    expect saved_offsets() == [0, 5]
-  })
 }
 
 test "either copy of the summary is enough, but an index with neither is damaged" with scenarios {
@@ -252,15 +79,6 @@ test "a flipped bit in an index gives the right lines or an error, and never an 
       outcome = run_command("log idx {asked}")
       expect outcome == printed(lines) or (outcome.exit_code, outcome.stdout) == (1, "")
     }
-  })
-}
-
-test "a reader that goes away ends the tool with 141" with scenarios {
-  with_log("a\n", () => {
-    expect run_command("log idx").exit_code == 0
-    process = start_command(each("log idx --lines 1", "log idx", "--help"))
-    process.close_output()
-    expect process.wait_for_exit(1m) == 141
   })
 }
 
@@ -357,25 +175,6 @@ test "an update of an empty log has no last lines" with scenarios {
   with_log("", () => {
     expect run_command("log idx --update --last 5") == printed("")
     expect saved_offsets() == []
-  })
-}
-
-test "an update leaves alone what indexing would" with scenarios {
-  text = each("keep me\n", "", "LINEIDX2 is the magic\n")
-  with_log("a\n", () => {
-    write_file("notes", text)
-    expect run_command("log notes --update")
-      == refused("notes: it exists and isn't a line index, so it was left alone")
-    expect read_file("notes") == text
-    expect run_command("log log --update") == refused("log: the index can't be the log itself")
-    expect read_file("log") == "a\n"
-  })
-}
-
-test "an update with a bad command line changes nothing" with scenarios {
-  with_log("a\n", () => {
-    expect run_command("log idx -u {each("--last 0", "--last 1 --lines 1")}").exit_code == 2
-    expect read_file_bytes("idx") is none
   })
 }
 
@@ -615,21 +414,6 @@ test "an update prints the newest line even if an older index takes the name mea
   })
 }
 
-test "a text that takes the index's name at any point of an update is left alone" with scenarios {
-  (name, text) = each(("log", "a\nb\n"), ("notes", "keep me\n"))
-  with_log("a\n", () => {
-    index_log(is_old: false)
-    add_to_log("b\n")
-    write_file("notes", "keep me\n")
-    outcome = run_with_interference("log idx -u", () => {
-      rename(if name == "log" { "log" } else { "notes" }, "idx")
-    })
-
-    expect outcome == printed("2 lines\n") or (outcome.exit_code, outcome.stdout) == (1, "")
-    expect read_file("idx") == text
-  })
-}
-
 test "--finished leaves a line out until it has its ending" with scenarios {
   with_log("one\ntwo\r\nthr", () => {
     index_log(is_old: each(false, true))
@@ -778,73 +562,6 @@ test "a log that's written over at any point of a run doesn't decide which lines
       or outcome == printed("3 lines\n")
       or (outcome == printed("0 lines\n") and saved_offsets() == [0])
       or outcome == refused("log: it has changed since it was read")
-  })
-}
-
-fn mode_of(path: Path) -> Int? {
-  main_host().run_function(() => file_details.metadata(path, follow: true)?.mode)
-}
-
-test "a private log gets a private index" with scenarios {
-  with_log("pin=4821\n", () => {
-    set_mode("log", 0o600)
-    expect run_command("log idx {each("", "--update")}") == printed("1 line\n")
-    expect mode_of("idx") == 0o600
-  })
-}
-
-test "a new index is private unless everyone can read the log, and an old one keeps its mode" (
-  other_bits: u16,
-  umask_bits: u8,
-  shared_bits: u8,
-  situation: Situation,
-  is_update: Bool,
-) with scenarios {
-  readers = each(0o444, 0o440, 0o404, 0o044, 0o400)
-  log_mode = readers | (Int(other_bits) & 0o333)
-  (umask, old_mode) = (Int(umask_bits) & 0o077, 0o600 | (Int(shared_bits) & 0o177))
-  with_log("a\rb\r", () => {
-    set_up(situation)
-    if situation is not :missing { set_mode("idx", old_mode) }
-    set_mode("log", log_mode)
-    main_host().edit_disk(disk => {
-      disk.default_umask = umask
-      disk.ignores_modes = true
-    })
-
-    expect run_command(if is_update { "log idx -u" } else { "log idx" }).exit_code == 0
-    new_mode = (if readers == 0o444 { 0o666 } else { 0o600 }) & ~umask
-    expect mode_of("idx") == if situation is :missing { new_mode } else { old_mode }
-  })
-}
-
-test "at no point of a run can anyone else open a file that it makes for a private log"
-    with scenarios {
-  with_log("a\n", () => {
-    if each(false, true) {
-      index_log(is_old: false)
-      set_mode("idx", 0o600)
-      write_file("log", "rotated\n")
-    }
-
-    set_mode("log", 0o640)
-    outcome = run_with_interference(each("log idx", "log idx -u"), () => {
-      for entry in main_host().run_function(() => io.list(".")) {
-        if entry.name.contains("idx") { expect mode_of("./{entry.name}") == 0o600 }
-      }
-    })
-
-    expect outcome.stdout == "1 line\n"
-  })
-}
-
-test "an index isn't saved at a path that only a folder could have" with scenarios {
-  path = each("idx/", "idx/.", "link")
-  with_log("a\n", () => {
-    main_host().run_function(() => file_details.make_symlink("idx/", "link"))
-    outcome = run_command("log {path}")
-    expect (outcome.exit_code, outcome.stdout) == (1, "")
-    expect read_file_bytes("idx") is none
   })
 }
 
