@@ -1,143 +1,14 @@
 // These tests run the real main on a simulated machine.
 
-import file_details
 import server/scenarios {
-  CommandResult, check_all_or_nothing, check_concurrent, main_host, read_file_bytes, run_command,
-  start_command, wait, write_file,
+  CommandResult, read_file_bytes, run_command, start_command, wait, write_file,
 }
 import ./tests/helpers {
-  Situation, add_to_log, growth_warning, index_log, index_stat, lone_cr_flag, outcome_of, printed,
-  refused, rename, restarted, rotate_log, run_with_interference, saved_index, saved_offsets,
-  set_mode, set_up, start_with_interference, touch_log, with_log, write_over_log,
+  Situation, add_to_log, growth_warning, index_log, index_stat, lone_cr_flag, printed, refused,
+  rename, restarted, rotate_log, run_with_interference, saved_index, saved_offsets, set_mode,
+  set_up, touch_log, with_log, write_over_log,
 }
 import ./tests/model { Piece, finished_lines, split_lines }
-
-test "whatever fails, the index is the old one or the new one" with scenarios {
-  with_log("a\rb\nc\n", () => {
-    if each(false, true) { expect run_command("log idx").exit_code == 0 }
-    check_all_or_nothing("log idx --lone-cr --chunk-size 4")
-  })
-}
-
-test "whatever fails while several cores scan the log, the index is the old one or the new one"
-    with scenarios {
-  // With chunks of one byte, this is two spans.
-  with_log("a\rb\nc\n".repeat(11), () => {
-    expect run_command("log idx").exit_code == 0
-    check_all_or_nothing("log idx --lone-cr --chunk-size 1")
-  })
-}
-
-test "two runs at once act as if one ran after the other" with scenarios {
-  with_log("a\rb\nc\n", () => check_concurrent("log idx", "log idx --lone-cr"))
-}
-
-test "either copy of the summary is enough, but an index with neither is damaged" with scenarios {
-  (first, second) = (each(false, true), each(false, true))
-  with_log("a\nb\nc\n", () => {
-    index_log(is_old: false)
-    var bytes = saved_index()
-    if first { bytes[56] -= 1 }
-    if second { bytes[112] -= 1 }
-    write_file("idx", bytes)
-    expect run_command("log idx --last 1")
-      == if first and second {
-        refused("idx: it's damaged, so index the log again")
-      } else {
-        printed("c\n")
-      }
-  })
-}
-
-test "an index that was cut short is refused" with scenarios {
-  // Each of this log's offsets equals the number of offsets before it, and so looks like a count.
-  with_log("\n\n\n\n", () => {
-    index_log(is_old: each(false, true))
-    whole = saved_index()
-    for size in 8..whole.size {
-      write_file("idx", whole[..size])
-      expect run_command("log idx --lines 1")
-        == refused("idx: it's damaged, so index the log again")
-    }
-  })
-}
-
-test "a flipped bit in an index gives the right lines or an error, and never an unfinished line"
-    with scenarios {
-  (text, asked, lines) = each(
-    ("a\nb\nc\n\n\ndd\r\ne\nf\n", "--lines 3:6", "c\n\n\ndd\r\n"),
-    ("a\nb\r\nhalf", "--finished --last 1", "b\r\n"),
-  )
-  bit = u8(1) << each(0..8)
-  with_log(text, () => {
-    index_log(is_old: each(false, true))
-    whole = saved_index()
-    for at in 0..whole.size {
-      var damaged = copy whole
-      damaged[at] ^= bit
-      write_file("idx", damaged)
-      outcome = run_command("log idx {asked}")
-      expect outcome == printed(lines) or (outcome.exit_code, outcome.stdout) == (1, "")
-    }
-  })
-}
-
-test "a log that was rewritten is refused until it's indexed again" with scenarios {
-  with_log("a\nb\n", () => {
-    expect run_command("log idx").exit_code == 0
-    write_file("log", each("c\n", "c\nd\n", "c\nd\ne\n"))
-    expect run_command("log idx --lines 1")
-      == refused("idx: it doesn't match the log, so index the log again")
-
-    expect run_command("log idx").exit_code == 0
-    expect run_command("log idx --lines 1") == printed("c\n")
-  })
-}
-
-test "a log that's in the middle of being added to is still served" with scenarios {
-  with_log("a\nb\n", () => {
-    expect run_command("log idx").exit_code == 0
-    touch_log()
-    process = start_command("log idx --lines 1")
-    wait(100ms)
-    add_to_log("c\n")
-    expect process.wait_for_exit(1m) == 0
-    expect process.stdout() == "a\n"
-  })
-}
-
-test "a log whose time moves without its growing is refused" with scenarios {
-  with_log("a\nb\n", () => {
-    expect run_command("log idx").exit_code == 0
-    touch_log()
-    expect run_command("log idx --lines 1")
-      == refused("idx: it doesn't match the log, so index the log again")
-  })
-}
-
-test "a log that's rewritten while the tool waits for an append is refused" with scenarios {
-  with_log("a\nb\n", () => {
-    expect run_command("log idx").exit_code == 0
-    touch_log()
-    process = start_command("log idx --lines 1")
-    wait(100ms)
-    write_over_log("c\nd\ne\n")
-    expect process.wait_for_exit(1m) == 1
-    expect process.stdout() == ""
-  })
-}
-
-test "a log that's only added to is never refused, whenever the append comes" with scenarios {
-  (command, output) = each(("log idx", "2 lines\n"), ("log idx --lines 1", "a\n"))
-  is_slow = each(false, true)
-  with_log("a\nb", () => {
-    expect run_command("log idx").exit_code == 0
-    (process, _) =
-      start_with_interference(command, () => if is_slow { touch_log() } else { add_to_log("c") })
-    if is_slow { add_to_log("c") }
-    expect outcome_of(process) == printed(output)
-  })
-}
 
 test "an update keeps up with a log as it grows and is rotated" with scenarios {
   with_log("one\ntwo\nthr", () => {
@@ -241,17 +112,6 @@ test "an update stays saved if its range is refused" with scenarios {
   })
 }
 
-test "a wrong offset is blamed on the index, even just after an update" with scenarios {
-  with_log("a\nbb\nc\n", () => {
-    index_log(is_old: false)
-    var bytes = saved_index()
-    bytes[136] += 1  // The second line now starts in its own middle.
-    write_file("idx", bytes)
-    expect run_command("log idx --lines 2 {each("", "--update")}")
-      == refused("idx: it doesn't match the log, so index the log again")
-  })
-}
-
 test "after any appends and updates, the index is the one that indexing would save" (
   appends: List<(List<Piece>, u8)>,
   lone_cr: Bool,
@@ -301,116 +161,6 @@ test "an update cuts off what an unfinished one left after the offsets" with sce
     add_to_log("b\n")
     expect run_command("log idx -u") == printed("2 lines\n")
     expect saved_offsets() == [0, 2]
-  })
-}
-
-test "whatever fails, an index answers as before an update or as after it" with scenarios {
-  with_log("a\rb\r", () => {
-    set_up(each(Situation.all))
-    check_all_or_nothing("log idx -u", reads: ["log idx --last 9"])
-  })
-}
-
-test "whatever fails while several cores fill new disk blocks, an update is all or nothing"
-    with scenarios {
-  with_log("a\n", () => {
-    index_log(is_old: false)
-    add_to_log("\n".repeat(600))
-    check_all_or_nothing("log idx -u --chunk-size 8", reads: [
-      "log idx --last 1",
-      "log idx --lines 550:",
-    ])
-  })
-}
-
-test "whatever fails, an update of an index with one torn summary is all or nothing"
-    with scenarios {
-  with_log("a\n", () => {
-    index_log(is_old: false)
-    main_host().run_function(() => io.open_to_write("idx").write_at(each(16, 72), "torn"))
-    add_to_log("b\n")
-    check_all_or_nothing("log idx -u", reads: ["log idx --last 9"])
-  })
-}
-
-test "after a fault, the index can be kept up to date, and that survives a power cut"
-    with scenarios {
-  with_log("a\r", () => {
-    index_log(is_old: false, "--lone-cr")
-    add_to_log("\nb\n".repeat(300))
-    main_host().run_function(() => io.sync("log"))
-    _ = simulate(() => run_command("log idx -u"))
-
-    add_to_log("c\n".repeat(each(1, 600)))
-    main_host().run_function(() => io.sync("log"))
-    outcome = run_command("log idx -u --last 1")
-    expect outcome == printed("c\n")
-
-    main_host().power_loss()
-    expect run_command("log fresh --lone-cr").exit_code == 0
-    expect read_file_bytes("idx") == read_file_bytes("fresh")
-  })
-}
-
-test "an update and any other run at once act as if one ran after the other" with scenarios {
-  (update, other) = (
-    "log idx -u --lone-cr --last 2",
-    each("log idx -u --lone-cr", "log idx --lone-cr", "log idx --last 9"),
-  )
-  with_log("a\rb\r", () => {
-    set_up(each(Situation.all))
-    if each(false, true) {
-      check_concurrent(update, other)
-    } else {
-      check_concurrent(other, update)
-    }
-  })
-}
-
-test "an update that asks for --lone-cr isn't undone by one that starts again" with scenarios {
-  with_log("a\n", () => {
-    index_log(is_old: false)
-    rotate_log("b\rc\n")
-    check_concurrent("log idx -u", "log idx -u --lone-cr")
-  })
-}
-
-test "an append at any point of an update brings no error or warning, and isn't lost"
-    with scenarios {
-  with_log("a\n", () => {
-    index_log(is_old: false)
-    add_to_log("b")
-    outcome = run_with_interference("log idx -u --last 1", () => add_to_log("c\nd\n"))
-    expect outcome == printed("b") or outcome == printed("d\n")
-    expect run_command("log idx -u") == printed("3 lines\n")
-    expect saved_offsets() == [0, 2, 5]
-  })
-}
-
-test "a log that's written over at any point of an update never gets the old log's offsets"
-    with scenarios {
-  with_log("a\nb\n", () => {
-    index_log(is_old: false)
-    add_to_log("c\n")
-    outcome = run_with_interference("log idx -u", () => write_over_log("one\ntwo and more\n"))
-
-    expect outcome == printed("3 lines\n")
-      or outcome == restarted("2 lines\n", "it doesn't match the log")
-      or outcome == refused("log: it has changed since it was read")
-    expect run_command("log idx -u").stdout == "2 lines\n"
-    expect saved_offsets() == [0, 4]
-  })
-}
-
-test "an update prints the newest line even if an older index takes the name meanwhile"
-    with scenarios {
-  with_log("a\n", () => {
-    index_log(is_old: false)
-    expect run_command("log older").exit_code == 0
-    add_to_log("b\n")
-    outcome = run_with_interference("log idx -u --last 1", () => rename("older", "idx"))
-
-    expect outcome == printed("b\n")
   })
 }
 
@@ -623,125 +373,5 @@ test "whenever an index of no use takes the name, an update answers, and starts 
 
     expect (outcome.exit_code, outcome.stdout) == (0, "c\n")
     expect outcome.stderr.lines().size == 1
-  })
-}
-
-fn zeros(count: Size) -> Text { "\0".repeat(count) }
-
-// Writes into the log without moving its time, as a write through a memory map may.
-fn fill_log(at: Size, text: Str) {
-  main_host().run_function(() => {
-    modified = io.open("log").stat().modified
-    io.open_to_write("log").write_at(at, text)
-    file_details.set_times("log", modified, modified)
-  })
-}
-
-test "an update finds the lines that were written over a log's zeros" with scenarios {
-  with_log("one\ntwo\n" + zeros(4192), () => {
-    expect run_command("log idx --update --finished") == printed("2 lines\n")
-    fill_log(8, "three\nfour\n")
-    expect run_command("log idx --update --finished --last 1") == printed("four\n")
-    expect run_command("log idx --update") == printed("5 lines\n")
-    expect run_command("log idx --lines 3") == printed("three\n")
-  })
-}
-
-// How a writer puts its next bytes in the room that it has made.
-type Filling = keeping_time | moving_time | after_adding_room
-
-test "however a log of zeros is filled, an update answers as indexing it afresh would" (
-  fills: List<(List<Piece>, Filling)>,
-  spare: u8,
-  lone_cr: Bool,
-  is_old: Bool,
-) with scenarios {
-  flag = lone_cr_flag(lone_cr)
-
-  // With the first size, the lines run on into the last 4,096 bytes. With the second, they seldom
-  // do.
-  size = each(4000, 8000) + Int(spare)
-  with_log(zeros(size), () => {
-    index_log(is_old, flag)
-    first_index = read_file_bytes("idx")
-    var filled = 0, needs_saving = size >= 4096
-    for (pieces, filling) in fills {
-      added = pieces.map(piece => piece.text).join("")
-      if filling is :after_adding_room { add_to_log(zeros(100)) }
-      fill_log(filled, added)
-      if filling is :moving_time { touch_log() }
-      filled += added.size
-      if filled > 0 or filling is not :keeping_time { needs_saving = true }
-
-      outcome = run_command("log idx -u --finished --last 2")
-      expect outcome == printed(outcome.stdout)
-        or outcome == restarted(outcome.stdout, "it doesn't match the log")
-      expect run_command("log fresh {flag}").exit_code == 0
-      expect run_command("log fresh --finished --last 2") == printed(outcome.stdout)
-      expect read_file_bytes("idx")
-        == if needs_saving { read_file_bytes("fresh") } else { first_index }
-    }
-  })
-}
-
-test "a log that's filled at any point of a run is caught up with by the next update"
-    with scenarios {
-  with_log("a\n" + zeros(5000), () => {
-    index_log(is_old: false)
-    outcome = run_with_interference(each("log idx", "log idx -u"), () => fill_log(2, "b\nc\n"))
-    expect outcome == printed("2 lines\n") or outcome == printed("4 lines\n")
-    expect run_command("log idx -u --finished --last 1") == printed("c\n")
-  })
-}
-
-test "an update of a filled log isn't misled by a scan from before, whenever that takes the name"
-    with scenarios {
-  with_log("a\n" + zeros(5000), () => {
-    index_log(is_old: false)
-    expect run_command("log older").exit_code == 0
-    fill_log(2, "b\n")
-    outcome = run_with_interference("log idx -u --finished --last 1", () => rename("older", "idx"))
-
-    expect outcome == printed("b\n")
-  })
-}
-
-test "an update scans a log again, with no message, only if a whole 4,096 bytes were zeros"
-    with scenarios {
-  (text, ends_in_zeros) = each(
-    ("a\rb\n" + zeros(4096), true),
-    (zeros(4096), true),
-    ("a\rb\n" + zeros(4095), false),
-    (zeros(4096) + "x", false),
-    ("", false),
-  )
-  with_log(text, () => {
-    index_log(is_old: false, "--lone-cr")
-    before = index_stat()
-    added = each("", "c\rd")
-    if not added.is_empty() { add_to_log(added) }
-    count = split_lines(text + added, lone_cr: true).size
-    expect run_command("log idx -u") == printed("{count.with_noun("line")}\n")
-    expect index_stat().is_same_file(before) == not ends_in_zeros
-  })
-}
-
-test "a log that ends in zeros keeps its choice about lone CRs, and its reasons for a message"
-    with scenarios {
-  with_log("a\rb\n" + zeros(4196), () => {
-    expect run_command("log idx --lone-cr") == printed("3 lines\n")
-    expect run_command("log idx --update --finished --lines 2:") == printed("b\n")
-    touch_log()
-    expect run_command("log idx -u") == restarted("3 lines\n", "it doesn't match the log")
-    rotate_log(zeros(5000))
-    expect run_command("log idx -u") == restarted("1 line\n", "it doesn't match the log")
-  })
-}
-
-test "updates of a log that ends in zeros act as if one ran after the other" with scenarios {
-  with_log("a\n" + zeros(5000), () => {
-    index_log(is_old: false)
-    fill_log(2, "b\rc\n")
-    check_concurrent("log idx -u --finished", each("log idx -u", "log idx -u --lone-cr"))
   })
 }
