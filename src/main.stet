@@ -12,9 +12,10 @@ import ./problems { Unusable, WrongFile }
 import ./range { LineCount, LineRange, Selection }
 import ./snapshot
 import ./update
+import ./indexing
 
 // Saving an index and updating one are the only ways that the program changes any file.
-claim never uses files except [files.read, index.build, update.run]
+claim never uses files except [files.read, indexing.build, update.run]
 
 // Saves in INDEX the offsets at which LOG's lines start, or uses them to print some lines.
 data Options {
@@ -163,7 +164,7 @@ fn print_count(log: io.File, header: Header, scope: Scope) {
 fn run(options: Options) {
   // Only an update both prints lines and changes a file.
   claim if not options.update { update.run never called }
-  claim if not options.update and options.selection() is not none { index.build never called }
+  claim if not options.update and options.selection() is not none { indexing.build never called }
 
   // Lines come from an index that's just as its file has it, and that counts lone CRs if asked to.
   claim before print_lines(_, loaded, _, _, _) {
@@ -179,11 +180,11 @@ fn run(options: Options) {
   scope: Scope = if options.finished { :finished_lines } else { :all_lines }
   if options.update {
     request = update.Request { path: index_path, chunk_size, lone_cr: options.lone_cr }
-    (log, saved) = update.run(log_path, request)
-    selection = options.selection() else return print_count(log, saved.header, scope)
+    (log, outcome) = update.run(log_path, request)
+    selection = options.selection() else return print_count(log, outcome.header, scope)
 
     // The update has just left an index that matched, so if it's stale, the log is at fault.
-    loaded = index.load(saved.file, log, options.lone_cr) catch Unusable.stale {
+    loaded = index.load(outcome.file, log, options.lone_cr) catch Unusable.stale {
       fail log.error(:changed)
     }
 
@@ -195,7 +196,7 @@ fn run(options: Options) {
     print_lines(log, loaded, selection, scope, warns_of_growth: true)
   } else {
     log = snapshot.open_log(log_path)
-    print_count(log, index.build(log, index_path, chunk_size, options.lone_cr).header, scope)
+    print_count(log, indexing.build(log, index_path, chunk_size, options.lone_cr).header, scope)
   }
 }
 

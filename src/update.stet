@@ -7,11 +7,12 @@ import file_changes
 import io
 import serving
 import ./chunks
-import ./index { Index, Saved }
+import ./index { Index }
 import ./layout { Header, field_size, header_size }
 import ./messages
 import ./problems { Unusable, WrongFile }
 import ./snapshot { Snapshot }
+import ./indexing { Outcome }
 
 type Finding = usable(Index) | unusable(Unusable)
 
@@ -20,20 +21,20 @@ pub data Request { path: Path, chunk_size: chunks.ChunkSize, lone_cr: Bool }
 
 // What comes of trying to update an index in place.
 type InPlace =
-  | done(Saved)
+  | done(Outcome)
   | missing
   | needs_scan(io.File, Unusable?)  // Not every need for a scan is worth a message.
   | replaced                        // Another run replaced it before this one had its turn.
 
 // Returns the log and its index, both open.
-pub fn run(log_path: Path, request: Request) -> (io.File, Saved) {
-  claim never uses files except [files.read, index.build, io.sync_parent, lock_to_write, extend]
-  claim before index.build(_, built, _, counts_lone_cr) {
+pub fn run(log_path: Path, request: Request) -> (io.File, Outcome) {
+  claim never uses files except [files.read, indexing.build, io.sync_parent, lock_to_write, extend]
+  claim before indexing.build(_, built, _, counts_lone_cr) {
     built == request.path and (counts_lone_cr or not request.lone_cr)
   }
 
   // Whatever happens to the two files meanwhile, it goes through the whole log once at most.
-  claim index.build.calls.size <= 1 and report_restart.calls.size <= 1
+  claim indexing.build.calls.size <= 1 and report_restart.calls.size <= 1
 
   // Only these two take the lock. They say nothing, since a pager could keep them from going on.
   claim never uses io.File.lock except [catch_up, start_again]
@@ -43,18 +44,18 @@ pub fn run(log_path: Path, request: Request) -> (io.File, Saved) {
     invariant report_restart.calls.size == Int(notice.is_given)
 
     log = snapshot.open_log(log_path)
-    if attempt(log, request, edit notice) is some(saved) { return (log, saved) }
+    if attempt(log, request, edit notice) is some(outcome) { return (log, outcome) }
   }
 }
 
 // The steps of an update. Returns none if another run replaces the index before this one has its
 // turn, so that they have to be taken again.
-fn attempt(log: io.File, request: Request, edit notice: RestartNotice) -> Saved? {
+fn attempt(log: io.File, request: Request, edit notice: RestartNotice) -> Outcome? {
   index.check_replaceable(log, request.path)
   match update_in_place(log, request) {
-    :done(saved) => saved
+    :done(outcome) => outcome
     :missing => {
-      scanned = index.build(log, request.path, request.chunk_size, request.lone_cr)
+      scanned = indexing.build(log, request.path, request.chunk_size, request.lone_cr)
       add_latest_lines(scanned, log, request)
     }
     :needs_scan(file, reason) => {
@@ -76,7 +77,7 @@ fn update_in_place(log: io.File, request: Request) -> InPlace {
 }
 
 // A scan can take long, so what the log has gained meanwhile is added if it can be in place.
-fn add_latest_lines(take scanned: Saved, log: io.File, request: Request) -> Saved {
+fn add_latest_lines(take scanned: Outcome, log: io.File, request: Request) -> Outcome {
   if log.size() <= scanned.header.log.size { return scanned }
   if update_in_place(log, request) is :done(latest) { latest } else { scanned }
 }
@@ -98,35 +99,38 @@ fn catch_up(take file: io.File, log: io.File, request: Request) -> InPlace {
 
   // With nothing to do, an update needs neither the lock nor the right to write.
   if examine(file, log, request.lone_cr) is :usable(saved) and is_up_to_date(saved) {
-    return :done(Saved { header: saved.header, file })
+    return :done(Outcome { header: saved.header, file })
   }
 
   // The lock ends when this returns, so a pager that holds the printing up doesn't keep it.
   turn = lock_to_write(file, request.path, log) else return :replaced
   match examine(file, log, request.lone_cr) {
-    :usable(saved) if is_up_to_date(saved) => :done(Saved { header: saved.header, file })
+    :usable(saved) if is_up_to_date(saved) => :done(Outcome { header: saved.header, file })
     :usable(saved) if saved.has_old_layout() or saved.header.log.ends_in_zeros() =>
       :needs_scan(file, none)
-    :usable(saved) =>
-      :done(Saved { header: extend(saved, turn.writable, log, request.chunk_size), file })
+    :usable(saved) => {
+      header = extend(saved, turn.writable, log, request.chunk_size)
+      :done(Outcome { header, file })
+    }
     :unusable(reason) => :needs_scan(file, reason)
   }
 }
 
 // Replaces `file` with an index of the whole log, or returns none if another run has replaced it.
-fn start_again(file: io.File, log: io.File, request: Request) -> Saved? {
+fn start_again(file: io.File, log: io.File, request: Request) -> Outcome? {
   claim never uses Log except [io.File.lock]
   claim never uses Stdout
 
   // Starting again keeps the index's choice about lone CRs, unless the user asks for them.
-  claim before index.build(_, _, _, counts_lone_cr) {
+  claim before indexing.build(_, _, _, counts_lone_cr) {
     every saved: List<u8> {
       if io.holds(file.name, saved) { counts_lone_cr == (request.lone_cr or saved.get(8) == 1) }
     }
   }
 
   _turn = try lock_to_write(file, request.path, log)
-  index.build(log, request.path, request.chunk_size, request.lone_cr or index.chose_lone_cr(file))
+  lone_cr = request.lone_cr or index.chose_lone_cr(file)
+  indexing.build(log, request.path, request.chunk_size, lone_cr)
 }
 
 // Other updates wait for as long as this exists. The runtime may have something to say meanwhile,
@@ -230,19 +234,19 @@ fn add_offsets(
   log: io.File,
   chunk_size: chunks.ChunkSize,
 ) -> Header {
-  claim never uses files except [files.read, file_changes.write_from, index.write_offsets]
+  claim never uses files except [files.read, file_changes.write_from, indexing.write_offsets]
 
   // The offsets that are counted stay as they are, and the scan goes on just where theirs ended.
   claim before file_changes.write_from(file, at, _) {
     file.name == writable.name and at == 128 + 8 * header.line_count
   }
 
-  claim before index.write_offsets(_, file, origin, _, _, lone_cr) {
+  claim before indexing.write_offsets(_, file, origin, _, _, lone_cr) {
     file.name == log.name and origin == header.log.size and lone_cr == header.lone_cr
   }
 
   // The new summary will vouch for the old offsets too, so they have to be for the log that's seen.
-  claim before index.write_offsets(_, _, _, scanned, _, _) {
+  claim before indexing.write_offsets(_, _, _, scanned, _, _) {
     Snapshot.of returned scanned
       and after Snapshot.of returned _ { Snapshot.check_not_rewritten(header.log) returned _ }
   }
@@ -255,7 +259,7 @@ fn add_offsets(
   var extended = header
   file_changes.write_from(writable, header_size + header.line_count * field_size, (edit writer) => {
     extended =
-      index.write_offsets(edit writer, log, header.log.size, seen, chunk_size, header.lone_cr)
+      indexing.write_offsets(edit writer, log, header.log.size, seen, chunk_size, header.lone_cr)
   })
 
   extended
