@@ -1,57 +1,10 @@
 // Opens an index, and looks lines up in it.
 
 import io
-import ./layout {
-  Header, end_of_lines, field_size, header_size, is_index_of, is_nearly_index_of, magic,
-  old_header_size, old_magic, trailer_size,
-}
+import ./headers
+import ./layout { Header, end_of_lines, field_size, header_size, is_index_of, is_nearly_index_of }
 import ./plain
 import ./problems { Unusable, WrongFile }
-
-fn starts_as_index(file: io.File) -> Bool {
-  if file.stat().kind is not :file { return false }  // Reading a pipe could wait forever.
-  start = file.read_exact(0, magic.size) else return false
-  if start != magic.bytes and start != old_magic.bytes { return false }
-
-  // Text can spell the magic too. In an index that wasn't cut short there, a zero or a one follows.
-  file.read_exact(magic.size, 1) is not some(next) or next[0] <= 1
-}
-
-// Text may have tabs, colors and any language, but none of the control bytes before the bell.
-spec fn is_text(contents: [u8]) -> Bool {
-  every byte in contents { byte >= 7 }
-}
-
-// Only an index is ever replaced, so swapping the command's two operands can't destroy a log.
-pub fn check_replaceable(log: io.File, path: Path) {
-  claim every contents: List<u8> {
-    if succeeds and io.holds(path.display(), contents) {
-      io.stat(path) returned none
-        or contents.starts_with("LINEIDX1")
-        or contents.starts_with("LINEIDX2")
-    }
-  }
-
-  // Whatever an index looks like, no text is lost, unless it's a magic and nothing more.
-  claim every contents: List<u8> {
-    if succeeds and io.holds(path.display(), contents) and is_text(contents) {
-      io.stat(path) returned none or contents == "LINEIDX1" or contents == "LINEIDX2"
-    }
-  }
-
-  claim if succeeds {
-    any io.stat(checked) returned found {
-      checked == path
-        and (found is not some(existing) or any io.File.stat(file) returned stat {
-          file.name == log.name and not existing.is_same_file(stat)
-        })
-    }
-  }
-
-  existing = io.stat(path) else return
-  if existing.is_same_file(log.stat()) { fail WrongFile.is_the_log }
-  if not starts_as_index(io.open(path)) { fail WrongFile.would_overwrite }
-}
 
 // Returns how many of the lines that `header` counts are finished. Every line but the last is,
 // since another starts after it. The last needs an LF, as a CR there may be the first half of a CR
@@ -122,89 +75,14 @@ pub fn load(file: io.File, log: io.File, lone_cr: Bool) -> Index {
     }
   }
 
-  if not starts_as_index(file) { fail WrongFile.not_an_index }
+  if not headers.starts_as_index(file) { fail WrongFile.not_an_index }
 
-  is_old = read_part(file, 0, old_magic.size) == old_magic.bytes
-  (header, header_bytes) = if is_old { read_old_header(file) } else { read_header(file) }
+  is_old = headers.starts_as_old_index(file)
+  (header, header_bytes) = if is_old { headers.read_old(file) } else { headers.read_new(file) }
   change = header.log.change_in(log)
   if change is :rewritten { fail Unusable.stale }
   if lone_cr and not header.lone_cr { fail Unusable.built_without_lone_cr }
   Index { file, header, header_bytes, log_has_grown: change is :appended }
-}
-
-fn read_header(file: io.File) -> (Header, List<u8>) {
-  claim every saved: List<u8> {
-    if succeeds and io.holds(file.name, saved) and saved.starts_with("LINEIDX2") {
-      layout.is_whole(saved, result.0) and result.1.size == 128
-    }
-  }
-
-  claim every saved: List<u8> {
-    every header: Header {
-      if io.holds(file.name, saved)
-          and saved.starts_with("LINEIDX2")
-          and layout.is_whole(saved, header)
-          and header.has_real_time() {
-        never fails :damaged
-      }
-    }
-  }
-
-  var bytes = file.read_exact(0, header_size) else fail Unusable.damaged
-  loop {
-    invariant bytes.size == header_size
-    invariant every saved: List<u8> {
-      if io.holds(file.name, saved) { saved.size >= 128 and bytes == saved[..128] }
-    }
-
-    prove every saved: List<u8> {
-      every header: Header {
-        if io.holds(file.name, saved) and saved.starts_with("LINEIDX2") {
-          layout.has_header(bytes, header) == layout.has_header(saved, header)
-        }
-      }
-    } by {
-      layout.header_stands_alone(saved, 128, header)
-    }
-
-    if layout.decode_header(bytes) is some(header) {
-      // Any bytes after the last offset are from an update that hasn't finished. The size is asked
-      // for after the header is read, since an update adds the offsets before it counts them.
-      if file.size() < header_size + header.line_count * field_size { fail Unusable.damaged }
-      return (header, bytes)
-    }
-
-    // A read that's held up partway can meet the writes of both summaries. Damage stays as it is.
-    again = read_part(file, 0, header_size)
-    if again == bytes { fail Unusable.damaged }
-    bytes = again
-  }
-}
-
-fn read_old_header(file: io.File) -> (Header, List<u8>) {
-  offsets_size = file.size() - old_header_size - trailer_size
-  if offsets_size < 0 or offsets_size % field_size != 0 { fail Unusable.damaged }
-  line_count = offsets_size / field_size
-  trailer = read_part(file, old_header_size + offsets_size, trailer_size)
-  if trailer != layout.encode_trailer(line_count) { fail Unusable.damaged }
-
-  bytes = read_part(file, 0, old_header_size)
-  header = layout.decode_old_header(bytes, line_count) else fail Unusable.damaged
-  (header, bytes)
-}
-
-// Whether an index says that a lone CR ends a line, however damaged the rest of it is.
-pub fn chose_lone_cr(file: io.File) -> Bool {
-  claim every saved: List<u8> {
-    if succeeds and io.holds(file.name, saved) { result == (saved.get(8) == 1) }
-  }
-
-  file.read_exact(magic.size, 1) is some(choice) and choice[0] == 1
-}
-
-// Reads bytes that the file's size has already shown to be there.
-fn read_part(file: io.File, at: Int, size: Int) -> List<u8> {
-  file.read_exact(at, size) else fail file.error(:changed)
 }
 
 pub fn Index.has_old_layout(self) -> Bool { @header_bytes.size != header_size }
@@ -265,7 +143,7 @@ fn Index.checked_offset_after(self, log: io.File, lines: Size) -> Size {
   if lines == @header.line_count { return offset }
 
   if not (@offset_after(lines - 1) < offset < @offset_after(lines + 1)) { fail Unusable.damaged }
-  around = read_part(log, offset - 1, 2)
+  around = log.read_exact(offset - 1, 2) else fail log.error(:changed)
   if not plain.ends_line(around[0], around[1], @header.lone_cr) { fail Unusable.stale }
   offset
 }
@@ -284,7 +162,9 @@ fn Index.offset_after(self, lines: Size) -> Size {
   }
 
   if lines == @header.line_count { return @header.log.size }
-  offset = read_part(@file, @header_bytes.size + lines * field_size, field_size).load_le64(0)
+  at = @header_bytes.size + lines * field_size
+  field = @file.read_exact(at, field_size) else fail @file.error(:changed)
+  offset = field.load_le64(0)
   if offset >= u64(@header.log.size) { fail Unusable.damaged }
   Int(offset)
 }

@@ -5,8 +5,8 @@ import file_details
 import io
 import ./chunks
 import ./draft
-import ./index { check_replaceable }
 import ./layout { Header, field_size, header_size }
+import ./overwrite { check_replaceable }
 import ./snapshot { Snapshot }
 
 // Lends the index's writer to whichever core has the next offsets.

@@ -7,9 +7,11 @@ import file_changes
 import io
 import serving
 import ./chunks
+import ./headers
 import ./index { Index }
 import ./layout { Header, field_size, header_size }
 import ./messages
+import ./overwrite
 import ./problems { Unusable, WrongFile }
 import ./snapshot { Snapshot }
 import ./indexing { Outcome }
@@ -51,7 +53,7 @@ pub fn run(log_path: Path, request: Request) -> (io.File, Outcome) {
 // The steps of an update. Returns none if another run replaces the index before this one has its
 // turn, so that they have to be taken again.
 fn attempt(log: io.File, request: Request, edit notice: RestartNotice) -> Outcome? {
-  index.check_replaceable(log, request.path)
+  overwrite.check_replaceable(log, request.path)
   match update_in_place(log, request) {
     :done(outcome) => outcome
     :missing => {
@@ -129,7 +131,7 @@ fn start_again(file: io.File, log: io.File, request: Request) -> Outcome? {
   }
 
   _turn = try lock_to_write(file, request.path, log)
-  lone_cr = request.lone_cr or index.chose_lone_cr(file)
+  lone_cr = request.lone_cr or headers.chose_lone_cr(file)
   indexing.build(log, request.path, request.chunk_size, lone_cr)
 }
 

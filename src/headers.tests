@@ -11,6 +11,6 @@ test "a read that finds both summaries half written doesn't make an index look d
 
   // This read leaves its buffer as it was, with no right checksum in it.
   Disk.read_at.answer_next(:ok(header_size))
-  (header, _) = read_header(io.open("idx"))
+  (header, _) = read_new(io.open("idx"))
   expect header.line_count == 2
 }
