@@ -6,30 +6,6 @@ import ./layout { Header, end_of_lines, field_size, header_size, is_index_of, is
 import ./plain
 import ./problems { Unusable, WrongFile }
 
-// Returns how many of the lines that `header` counts are finished. Every line but the last is,
-// since another starts after it. The last needs an LF, as a CR there may be the first half of a CR
-// LF.
-pub fn count_finished(header: Header, log: io.File) -> Size {
-  claim never uses files except [files.read]
-  claim if succeeds { result <= header.line_count }
-  claim every text: List<u8> {
-    if succeeds
-        and io.holds(log.name, text)
-        and header.log.size <= text.size
-        and header.line_count
-          == plain.starts_between(text, 0, header.log.size, header.lone_cr).size {
-      result == plain.finished_count(text, header.log.size, header.lone_cr)
-    }
-  } by {
-    if header.log.size <= text.size {
-      plain.last_byte_decides(text, header.log.size, header.lone_cr)
-    }
-  }
-
-  if header.line_count == 0 { return 0 }
-  if header.log.last_byte(log) == '\n' { header.line_count } else { header.line_count - 1 }
-}
-
 // An index that's open for reading. Only the offsets that are asked for are ever read.
 pub type Index {
   pub readonly file: read io.File,

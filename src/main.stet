@@ -10,6 +10,7 @@ import ./messages
 import ./printing
 import ./problems { Unusable, WrongFile }
 import ./range { LineCount, LineRange, Selection }
+import ./scope { Scope, has_fewer_lines }
 import ./snapshot
 import ./update
 import ./indexing
@@ -52,39 +53,6 @@ ByteCount is Shown, FromText {
 
   fn read(text: Str) -> ByteCount? {
     ByteCount { bytes: try chunks.ChunkSize.of(try settings.SizeBase.binary.parse_size(text)) }
-  }
-}
-
-// The lines that a run's answer goes by.
-table Scope      | noun: Str {
-  all_lines      | "line"
-  finished_lines | "finished line"
-}
-
-fn Scope.line_count(self, header: Header, log: io.File) -> Size {
-  match self {
-    :all_lines => header.line_count
-    :finished_lines => index.count_finished(header, log)
-  }
-}
-
-// How many lines are in the scope, if `saved` is an index of `text`.
-spec fn Scope.size_in(self, saved: [u8], text: [u8]) -> Int {
-  match self {
-    :all_lines => layout.line_count_of(saved)
-    :finished_lines => layout.finished_count_of(saved, text)
-  }
-}
-
-// Whether the scope has fewer than `count` lines. Only the finished ones depend on the log.
-spec fn has_fewer_lines(scope: Scope, count: Int, saved: [u8], log: io.File) -> Bool {
-  match scope {
-    :all_lines => layout.line_count_of(saved) < count
-    :finished_lines => every text: List<u8> {
-      if io.holds(log.name, text) and layout.is_nearly_index_of(saved, text) {
-        layout.finished_count_of(saved, text) < count
-      }
-    }
   }
 }
 
