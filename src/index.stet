@@ -6,19 +6,23 @@ import ./layout { Header, end_of_lines, field_size, header_size, is_index_of, is
 import ./plain
 import ./problems { Unusable, WrongFile }
 
-// An index that's open for reading. Only the offsets that are asked for are ever read.
+// An index that's open for reading, and has been checked against its log. Only the offsets that are
+// asked for are ever read.
 pub type Index {
   pub readonly file: read io.File,
   pub readonly header: Header,
   pub readonly header_bytes: List<u8>,  // The offsets come straight after these.
+  pub readonly has_old_layout: Bool,
   pub readonly log_has_grown: Bool,
 }
+  claim @has_old_layout or @header_bytes.size == header_size
 
 // Whether this has the size, the count, the choice of endings and the layout that are in the file.
 spec fn Index.agrees_with(self, saved: [u8]) -> Bool {
   @header.log.size == layout.indexed_size(saved)
     and @header.lone_cr == layout.counts_lone_cr(saved)
     and @header.line_count == layout.line_count_of(saved)
+    and @has_old_layout == layout.has_old_layout(saved)
     and @header_bytes.size == layout.offsets_at(saved)
 }
 
@@ -28,7 +32,7 @@ pub spec fn Index.is_read_from(self, saved: [u8]) -> Bool {
 }
 
 // Opens an index that matches `log`. With `lone_cr`, it also has to count lone CRs as endings.
-pub fn load(file: io.File, log: io.File, lone_cr: Bool) -> Index {
+pub fn Index.load(file: io.File, log: io.File, lone_cr: Bool) -> Index {
   from file
 
   claim never uses files except [files.read]
@@ -58,10 +62,8 @@ pub fn load(file: io.File, log: io.File, lone_cr: Bool) -> Index {
   change = header.log.change_in(log)
   if change is :rewritten { fail Unusable.stale }
   if lone_cr and not header.lone_cr { fail Unusable.built_without_lone_cr }
-  Index { file, header, header_bytes, log_has_grown: change is :appended }
+  Index { file, header, header_bytes, has_old_layout: is_old, log_has_grown: change is :appended }
 }
-
-pub fn Index.has_old_layout(self) -> Bool { @header_bytes.size != header_size }
 
 // Whether the index file holds `saved` and the log holds `text`, as far as any read has shown.
 spec fn Index.reads(self, saved: [u8], log: io.File, text: [u8]) -> Bool {

@@ -1,4 +1,7 @@
 // The index's bytes. README.md gives their layout, for viewers that read it themselves.
+//
+// In the claims, here and in other modules, `saved` is all of an index file's bytes, and `text` is
+// all of a log's.
 
 import crc
 import system { FileTime }
@@ -278,7 +281,7 @@ pub proof fn header_reads_back(header: Header) {
   claim decode_header(header.encode()) == header
 }
 
-// The parts that `index.build` writes make an index of the log, as the claims about reading one
+// The parts that `indexing.build` writes make an index of the log, as the claims about reading one
 // mean that.
 pub proof fn parts_make_an_index(header: Header, offsets: [u8], text: [u8]) {
   spec saved = header.encode() + offsets

@@ -5,6 +5,7 @@ import io
 import settings
 import ./chunks
 import ./index { Index }
+import ./indexing
 import ./layout { Header, end_of_lines }
 import ./messages
 import ./printing
@@ -13,7 +14,6 @@ import ./range { LineCount, LineRange, Selection }
 import ./scope { Scope, has_fewer_lines }
 import ./snapshot
 import ./update
-import ./indexing
 
 // Saving an index and updating one are the only ways that the program changes any file.
 claim never uses files except [files.read, indexing.build, update.run]
@@ -75,25 +75,25 @@ fn print_lines(
   claim printing.print_bytes.calls.size <= 1
 
   // It only succeeds without printing if it's asked for the last lines of none.
-  claim every bytes: List<u8> {
-    if succeeds and index.is_read_from(bytes) and not printing.print_bytes returned _ {
-      selection is :last(_) and has_fewer_lines(scope, 1, bytes, log)
+  claim every saved: List<u8> {
+    if succeeds and index.is_read_from(saved) and not printing.print_bytes returned _ {
+      selection is :last(_) and has_fewer_lines(scope, 1, saved, log)
     }
   }
 
   // If the two files hold a log and its index, it prints from the start of the range's first line
   // to the end of its last, or of the last that's in the scope.
   claim before printing.print_bytes(file, start, end) {
-    file.name == log.name and every bytes: List<u8> {
+    file.name == log.name and every saved: List<u8> {
       every text: List<u8> {
-        if index.is_read_from(bytes)
+        if index.is_read_from(saved)
             and io.holds(log.name, text)
-            and layout.is_nearly_index_of(bytes, text) {
-          line_count = scope.size_in(bytes, text)
+            and layout.is_nearly_index_of(saved, text) {
+          line_count = scope.size_in(saved, text)
           selection.range_in(line_count) is some(range)
             and range.first <= line_count
-            and start == end_of_lines(bytes, text, range.first - 1)
-            and end == end_of_lines(bytes, text, min(range.last else line_count, line_count))
+            and start == end_of_lines(saved, text, range.first - 1)
+            and end == end_of_lines(saved, text, min(range.last else line_count, line_count))
         }
       }
     }
@@ -105,10 +105,10 @@ fn print_lines(
   }
 
   // A range is refused only if it starts past the last line.
-  claim every bytes: List<u8> {
-    if index.is_read_from(bytes)
+  claim every saved: List<u8> {
+    if index.is_read_from(saved)
         and (selection is not :range(range)
-          or not has_fewer_lines(scope, range.first, bytes, log)) {
+          or not has_fewer_lines(scope, range.first, saved, log)) {
       never fails PastEnd
     }
   }
@@ -135,10 +135,10 @@ fn run(options: Options) {
   claim if not options.update and options.selection() is not none { indexing.build never called }
 
   // Lines come from an index that's just as its file has it, and that counts lone CRs if asked to.
-  claim before print_lines(_, loaded, _, _, _) {
-    every bytes: List<u8> {
-      if io.holds(loaded.file.name, bytes) {
-        loaded.is_read_from(bytes) and (layout.counts_lone_cr(bytes) or not options.lone_cr)
+  claim before print_lines(_, index, _, _, _) {
+    every saved: List<u8> {
+      if io.holds(index.file.name, saved) {
+        index.is_read_from(saved) and (layout.counts_lone_cr(saved) or not options.lone_cr)
       }
     }
   }
@@ -152,16 +152,16 @@ fn run(options: Options) {
     selection = options.selection() else return print_count(log, outcome.header, scope)
 
     // The update has just left an index that matched, so if it's stale, the log is at fault.
-    loaded = index.load(outcome.file, log, options.lone_cr) catch Unusable.stale {
+    index = Index.load(outcome.file, log, options.lone_cr) catch Unusable.stale {
       fail log.error(:changed)
     }
 
-    print_lines(log, loaded, selection, scope, warns_of_growth: false)
+    print_lines(log, index, selection, scope, warns_of_growth: false)
   } else if options.selection() is some(selection) {
     log = snapshot.open_log(log_path)
     file = io.open(index_path)
-    loaded = index.load(file, log, options.lone_cr)
-    print_lines(log, loaded, selection, scope, warns_of_growth: true)
+    index = Index.load(file, log, options.lone_cr)
+    print_lines(log, index, selection, scope, warns_of_growth: true)
   } else {
     log = snapshot.open_log(log_path)
     print_count(log, indexing.build(log, index_path, chunk_size, options.lone_cr).header, scope)

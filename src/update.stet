@@ -9,12 +9,12 @@ import serving
 import ./chunks
 import ./headers
 import ./index { Index }
+import ./indexing { Outcome }
 import ./layout { Header, field_size, header_size }
 import ./messages
 import ./overwrite
 import ./problems { Unusable, WrongFile }
 import ./snapshot { Snapshot }
-import ./indexing { Outcome }
 
 type Finding = usable(Index) | unusable(Unusable)
 
@@ -91,27 +91,27 @@ fn catch_up(take file: io.File, log: io.File, request: Request) -> InPlace {
 
   // It only writes in place in its turn, and to an index that it has since found to be behind its
   // log.
-  claim before extend(saved, _, _, _) {
+  claim before extend(index, _, _, _) {
     (any lock_to_write returned locked { locked is not none })
-      and after lock_to_write returned _ { index.load returned _ }
-      and saved.file.name == file.name
-      and not is_up_to_date(saved)
-      and (saved.header.lone_cr or not request.lone_cr)
+      and after lock_to_write returned _ { Index.load returned _ }
+      and index.file.name == file.name
+      and not is_up_to_date(index)
+      and (index.header.lone_cr or not request.lone_cr)
   }
 
   // With nothing to do, an update needs neither the lock nor the right to write.
-  if examine(file, log, request.lone_cr) is :usable(saved) and is_up_to_date(saved) {
-    return :done(Outcome { header: saved.header, file })
+  if examine(file, log, request.lone_cr) is :usable(index) and is_up_to_date(index) {
+    return :done(Outcome { header: index.header, file })
   }
 
   // The lock ends when this returns, so a pager that holds the printing up doesn't keep it.
   turn = lock_to_write(file, request.path, log) else return :replaced
   match examine(file, log, request.lone_cr) {
-    :usable(saved) if is_up_to_date(saved) => :done(Outcome { header: saved.header, file })
-    :usable(saved) if saved.has_old_layout() or saved.header.log.ends_in_zeros() =>
+    :usable(index) if is_up_to_date(index) => :done(Outcome { header: index.header, file })
+    :usable(index) if index.has_old_layout or index.header.log.ends_in_zeros() =>
       :needs_scan(file, none)
-    :usable(saved) => {
-      header = extend(saved, turn.writable, log, request.chunk_size)
+    :usable(index) => {
+      header = extend(index, turn.writable, log, request.chunk_size)
       :done(Outcome { header, file })
     }
     :unusable(reason) => :needs_scan(file, reason)
@@ -170,25 +170,25 @@ fn lock_to_write(file: io.File, path: Path, log: io.File) -> Turn? {
   if identity.is_same_file(try io.stat(path)) { turn } else { none }
 }
 
-fn is_up_to_date(saved: Index) -> Bool {
-  not saved.log_has_grown
-    and not saved.header.log.ends_in_zeros()
-    and (saved.has_old_layout() or not layout.is_half_updated(saved.header_bytes))
+fn is_up_to_date(index: Index) -> Bool {
+  not index.log_has_grown
+    and not index.header.log.ends_in_zeros()
+    and (index.has_old_layout or not layout.is_half_updated(index.header_bytes))
 }
 
 // Adds the lines that the log has gained, in place, and returns the header for all the lines.
 //
 // Indexing takes no lock, and may replace the file meanwhile. That does no harm, but would make a
 // sync of `writable` fail. So the syncs go through the handle that reads the same file.
-fn extend(saved: Index, writable: io.File, log: io.File, chunk_size: chunks.ChunkSize) -> Header {
-  require not saved.has_old_layout()
+fn extend(index: Index, writable: io.File, log: io.File, chunk_size: chunks.ChunkSize) -> Header {
+  require not index.has_old_layout
   claim never uses files except [files.read, add_offsets, io.File.write_at, io.File.sync]
   claim before add_offsets(header, file, _, _) {
-    header == saved.header and file.name == writable.name and not io.File.write_at called
+    header == index.header and file.name == writable.name and not io.File.write_at called
   }
 
   // A summary is only written when all that came before it is on the disk.
-  claim before io.File.sync(file) { file.name == saved.file.name }
+  claim before io.File.sync(file) { file.name == index.file.name }
   claim before io.File.write_at(_, _, _) {
     after add_offsets returned _ { io.File.sync returned _ }
       and after io.File.write_at returned _ { io.File.sync returned _ }
@@ -199,12 +199,12 @@ fn extend(saved: Index, writable: io.File, log: io.File, chunk_size: chunks.Chun
   claim before io.File.write_at(file, at, bytes) {
     file.name == writable.name
       and (at == 16 or at == 72)
-      and (layout.has_old_layout(saved.header_bytes)
-        or (at == layout.summary_at(saved.header_bytes)) == (io.File.write_at.calls.size == 1))
-      and if saved.log_has_grown {
+      and (layout.has_old_layout(index.header_bytes)
+        or (at == layout.summary_at(index.header_bytes)) == (io.File.write_at.calls.size == 1))
+      and if index.log_has_grown {
         last add_offsets returned header and layout.is_summary(bytes, header)
       } else {
-        layout.is_summary(bytes, saved.header)
+        layout.is_summary(bytes, index.header)
       }
   }
 
@@ -213,18 +213,18 @@ fn extend(saved: Index, writable: io.File, log: io.File, chunk_size: chunks.Chun
       and after io.File.write_at returned _ { io.File.sync returned _ }
   }
 
-  var header = saved.header
-  if saved.log_has_grown {
-    header = add_offsets(saved.header, writable, log, chunk_size)
-    saved.file.sync()
+  var header = index.header
+  if index.log_has_grown {
+    header = add_offsets(index.header, writable, log, chunk_size)
+    index.file.sync()
   }
 
   summary = header.encode_summary()
-  (first, second) = layout.summaries_in_writing_order(saved.header_bytes)
+  (first, second) = layout.summaries_in_writing_order(index.header_bytes)
   writable.write_at(first, summary)
-  saved.file.sync()
+  index.file.sync()
   writable.write_at(second, summary)
-  saved.file.sync()
+  index.file.sync()
   header
 }
 
@@ -270,7 +270,7 @@ fn add_offsets(
 fn examine(file: io.File, log: io.File, lone_cr: Bool) -> Finding {
   from file
 
-  :usable(index.load(file, log, lone_cr) catch Unusable(reason) { return :unusable(reason) })
+  :usable(Index.load(file, log, lone_cr) catch Unusable(reason) { return :unusable(reason) })
 }
 
 // An update says that it's starting again only once, however many attempts it makes.
