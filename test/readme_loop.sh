@@ -2,6 +2,7 @@
 # Runs README.md's loop for following a log, just as it's shown there, with the built program,
 # $PROGRAM.
 set -eu
+. "$(dirname "$0")/expect.sh"
 
 sed -n '/^    next=1$/,/^    done$/s/^    //p' "$(dirname "$0")/../README.md" > loop
 test -s loop
@@ -17,25 +18,14 @@ test -n "$step" && sh -ec "$step" > /dev/null 2>&1
 END
 chmod +x bin/sleep
 
-# expect CODE OUTPUT MESSAGE STEP... runs the loop, with one STEP before each round. OUTPUT is a
-# printf format for all that it prints, and MESSAGE is part of its standard error, or '' for none.
-expect() {
-  expected_code=$1 message=$3
-  printf "$2" > expected
-  shift 3
+# run STEP... runs the loop, with one STEP before each round.
+run() {
   printf '%s\n' "$@" > steps
   rm -rf tmp
   mkdir tmp
   ln -s "$PROGRAM" tmp/lineindex
-  code=0
-  PATH="$PWD/bin:$PATH" sh loop > out 2> err || code=$?
-  if [ "$code" = "$expected_code" ] && cmp -s expected out; then
-    if [ -z "$message" ] && [ ! -s err ] && [ ! -s steps ]; then return; fi
-    if [ -n "$message" ] && grep -qF -- "$message" err; then return; fi
-  fi
-  printf '%s; ' "$@"
-  echo "exited with $code, and printed: $(cat out err)"
-  exit 1
+  PATH="$PWD/bin:$PATH" sh loop || return
+  test ! -s steps || return 99  # It mustn't stop early as if all were well.
 }
 
 expect 0 'one\ntwo\nthree\n' '' ': > tmp/app.log' 'printf "one\ntw" >> tmp/app.log' : \

@@ -2,22 +2,9 @@
 # Tries the built program, $PROGRAM, on what needs a real disk: logs that change, pipes and links.
 # It runs in an empty folder.
 set -eu
+. "$(dirname "$0")/expect.sh"
 
-# expect CODE OUTPUT MESSAGE ARGUMENT... runs the program. OUTPUT is a printf format for all that it
-# prints, and MESSAGE is part of its standard error, or '' if there's none.
-expect() {
-  expected_code=$1 message=$3
-  printf "$2" > expected
-  shift 3
-  code=0
-  "$PROGRAM" "$@" > out 2> err || code=$?
-  if [ "$code" = "$expected_code" ] && cmp -s expected out; then
-    if [ -z "$message" ] && [ ! -s err ]; then return; fi
-    if [ -n "$message" ] && grep -qF -- "$message" err; then return; fi
-  fi
-  echo "$*: exited with $code, and printed: $(cat out err)"
-  exit 1
-}
+run() { "$PROGRAM" "$@"; }
 
 printf 'one\r\ntwo\rthree\nfour' > log
 expect 0 '3 lines\n' '' log idx
