@@ -24,7 +24,11 @@ follow() {
 
 awk 'BEGIN { for (n = 1; n <= 3000; n++) printf "{\"n\": %d}\r\n", n }' > expected
 
-# Two scripts share the index. Most writes end in mid-line, and some between a CR and its LF.
+# Most writes end in mid-line, and some between a CR and its LF.
+#
+# Two followers share the index, so that their updates race. README.md warns against that, because
+# another run could hide a rotation or renumber the lines. Neither can happen here: the log only
+# grows while they run, and both make the same choice about lone CRs.
 for flag in '' --lone-cr; do
   rm -f idx written first second
   : > log
@@ -43,17 +47,3 @@ for flag in '' --lone-cr; do
   cmp expected first
   cmp expected second
 done
-
-# An unfinished line isn't read to leave it out. This one has 4 GiB, and is mostly a hole. Linux
-# adds a command's counts to its shell's.
-printf 'first\nsecond\n' > sparse
-truncate -s 4294967296 sparse
-printf some >> sparse  # With zeros at its end, an update would scan all of it.
-test "$("$PROGRAM" sparse sparse.idx --finished)" = '2 lines'
-printf more >> sparse
-sh -c '"$PROGRAM" sparse sparse.idx --update --finished --last 1 > out &&
-  cat /proc/$$/io > counts 2> /dev/null || :'
-test "$(cat out)" = second
-awk '/^[rw]char/ && $2 > 200000 { print; exit 1 }' counts
-echo >> sparse
-test "$("$PROGRAM" sparse sparse.idx --update --finished)" = '3 lines'

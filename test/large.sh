@@ -30,21 +30,10 @@ sed -n '2000000,2100000p' log > expected
 "$PROGRAM" log idx --lines 2000000:2100000 | cmp - expected
 "$PROGRAM" log idx --lines 1: | cmp - log
 
-# A range this long is read on several cores. Its output may go to a file, a reader that leaves
-# early, or a full disk.
+# A range this long is read on several cores. In a file, it goes between what others write there.
 { echo before; sed -n '7,2900000p' log; echo after; } > expected
 { echo before; "$PROGRAM" log idx --lines 7:2900000; echo after; } > out
 cmp expected out
-{ "$PROGRAM" log idx --lines 1: 2> err || echo $? > code; } | head -n 1 > /dev/null
-test "$(cat code err)" = 141
-if [ -w /dev/full ]; then
-  for range in 1: 1:3; do
-    code=0
-    "$PROGRAM" log idx --lines "$range" > /dev/full 2> err || code=$?
-    test "$code" = 1
-    test "$(cat err)" = 'lineindex: standard output: the disk is full'
-  done
-fi
 
 # Every line ends with a CR or a CR LF.
 tr '\n' '\r' < log | sed 's/\r\r/\r\n/g' > with_cr

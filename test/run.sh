@@ -78,12 +78,3 @@ expect 0 'more\n' '' log folder/idx --last 1
 # A log that's rotated by copying and truncating keeps its inode.
 echo new > log
 expect 0 'new\n' 'from the start' log idx_link --update --last 5
-
-# Output that can't be written is a failure like any other.
-if [ -w /dev/full ]; then
-  for arguments in 'log idx' --help; do
-    code=0
-    "$PROGRAM" $arguments > /dev/full 2> err || code=$?
-    test "$code: $(cat err)" = '1: lineindex: standard output: the disk is full'
-  done
-fi

@@ -42,3 +42,23 @@ check 'seq 3 >> log' 1 'no line 200' update --lines 200
 check 'seq 3 >> log' 0 'has grown' "$PROGRAM" log idx --last 1
 check 'seq 3 > log' 0 '3 lines' "$PROGRAM" log idx
 check 'seq 9000 >> log' 1 'too large' on_full_disk
+
+# A pager that stops partway through a range holds no update up either, even if its own run has
+# updated the index. It still gets the right lines afterward.
+seq 1000000 > log
+"$PROGRAM" log idx > /dev/null
+rm pipe
+mkfifo pipe
+for flag in '' --update; do
+  echo more >> log
+  "$PROGRAM" log idx $flag --lines 1:900000 > pipe &
+  printer=$!
+  {
+    dd bs=1 count=1 2> /dev/null
+    echo newest >> log
+    test "$(timeout 60 "$PROGRAM" log idx --update --last 1)" = newest
+    cat
+  } < pipe > out
+  wait "$printer"
+  seq 900000 | cmp - out
+done

@@ -9,6 +9,13 @@ check_index() {
   cmp fresh idx
 }
 
+# Runs the program with its output in the file `out`, and fails if it reads or writes over 200 KB.
+# Linux adds a command's counts to its shell's.
+run_cheaply() {
+  sh -ec '"$PROGRAM" "$@" > out; cat /proc/$$/io > counts 2> /dev/null || :' sh "$@"
+  awk '/^[rw]char/ && $2 > 200000 { print; exit 1 }' counts
+}
+
 # Millions of lines are added to one, and scanned on all cores.
 printf 1 > log
 test "$("$PROGRAM" log idx --update)" = '1 line'
@@ -16,12 +23,21 @@ seq 3000000 | tail -c +2 >> log
 test "$("$PROGRAM" log idx --update)" = '3,000,000 lines'
 check_index
 
-# A few more take a few reads and writes, though the log and the index have over 20 MB each. Linux
-# adds a command's counts to its shell's.
+# A few more take a few reads and writes, though the log and the index have over 20 MB each.
 seq 3000001 3000003 >> log
-sh -c '"$PROGRAM" log idx --update --last 2 > out && cat /proc/$$/io > counts 2> /dev/null || :'
+run_cheaply log idx --update --last 2
 seq 3000002 3000003 | cmp - out
-awk '/^[rw]char/ && $2 > 200000 { print; exit 1 }' counts
+
+# An unfinished line isn't read to leave it out. This one has 4 GiB, and is mostly a hole.
+printf 'first\nsecond\n' > long
+truncate -s 4294967296 long
+printf some >> long  # With zeros at its end, an update would scan all of it.
+test "$("$PROGRAM" long long.idx --finished)" = '2 lines'
+printf more >> long
+run_cheaply long long.idx --update --finished --last 1
+test "$(cat out)" = second
+echo >> long
+test "$("$PROGRAM" long long.idx --update --finished)" = '3 lines'
 
 # A write that fails partway leaves the index answering as it did.
 seq 3000004 5000000 >> log
@@ -41,22 +57,6 @@ wait "$updater" 2> err || :
 test "$("$PROGRAM" log idx --last 1 2> err)" = 3000000
 test "$("$PROGRAM" log idx --update)" = '5,000,000 lines'
 check_index
-
-# A pager that's left open holds no update up, even if its own run has updated the index.
-mkfifo pipe
-for flag in '' --update; do
-  echo more >> log
-  "$PROGRAM" log idx $flag --lines 1:900000 > pipe &
-  printer=$!
-  {
-    dd bs=1 count=1 2> /dev/null
-    echo newest >> log
-    test "$(timeout 60 "$PROGRAM" log idx --update --last 1)" = newest
-    cat
-  } < pipe > out
-  wait "$printer"
-  seq 900000 | cmp - out
-done
 
 # This log is mostly a hole. Its CR is the last byte below 4 GiB, and the LF comes later.
 printf 'first\n' > sparse
