@@ -36,6 +36,7 @@ pub fn Index.load(file: io.File, log: io.File, lone_cr: Bool) -> Index {
   from file
 
   claim never uses files except [files.read]
+  claim never uses Stdout
   claim if succeeds {
     result.file.name == file.name and (result.header.lone_cr or not lone_cr)
   }
